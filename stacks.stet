@@ -53,7 +53,7 @@ pub fn Stacks.push(edit self, take value: T, combine: fn(T, T) -> T) {
   proved require @is_balanced() and @size < @slots.size
   claim @is_balanced() and @size == old @size + 1 and @slots.size == old @slots.size
 
-  @back_total = if @back_size == 0 { value } else { combine(@back_total, value) }
+  @back_total = if @back_size == 0 { value } else { apply(combine, @back_total, value) }
   @slots[@index_of(@size)] = value
   @size += 1
   @back_size += 1
@@ -72,7 +72,7 @@ pub fn Stacks.pop(edit self, combine: fn(T, T) -> T) {
 pub fn Stacks.total(self, combine: fn(T, T) -> T) -> T {
   proved require @size > 0
 
-  if @back_size == 0 { @slots[@oldest] } else { combine(@slots[@oldest], @back_total) }
+  if @back_size == 0 { @slots[@oldest] } else { apply(combine, @slots[@oldest], @back_total) }
 }
 
 // After a push or a pop, the first ready part is one slot too small. This makes it up.
@@ -96,14 +96,17 @@ fn Stacks.rebalance(edit self, combine: fn(T, T) -> T) {
 
 fn Stacks.finish_short_slot(edit self, combine: fn(T, T) -> T) {
   first_short = @index_of(@back_size)
-  @slots[first_short] = combine(@slots[first_short], @joined_total)
+  @slots[first_short] = apply(combine, @slots[first_short], @joined_total)
 }
 
 fn Stacks.finish_raw_slot(edit self, combine: fn(T, T) -> T) {
   raw_end = @back_size + 2 * @steps_left
   last_raw = @index_of(raw_end - 1)
-  @slots[last_raw] = combine(@slots[last_raw], @slots[@index_of(raw_end)])
+  @slots[last_raw] = apply(combine, @slots[last_raw], @slots[@index_of(raw_end)])
 }
+
+// Every use of the operation has to go through here, since the limits on calls count this function.
+pub inline fn apply<T>(combine: fn(T, T) -> T, older: T, newer: T) -> T { combine(older, newer) }
 
 // Returns the index of the slot that's this many places after the oldest. It wraps by subtracting,
 // since a division would take longer than the rest of a step.

@@ -5,7 +5,7 @@ pub module
 
 must only panic explicitly
 
-import ./stacks { Stacks }
+import ./stacks { Stacks, apply }
 
 pub type Capacity = Size where it >= 1
 
@@ -43,6 +43,7 @@ pub fn Window.push(edit self, take value: T) fails Full {
   claim fails == (old @size() == old @capacity())
   claim if fails { identical(self, old self) } else { @size() == old @size() + 1 }
   claim @capacity() == old @capacity()
+  claim apply.calls.size <= 3
 
   if @is_full() { fail Full {} }
   @stacks.push(value, @combine)
@@ -53,6 +54,7 @@ pub fn Window.pop(edit self) fails Empty {
   claim fails == (old @size() == 0)
   claim if fails { identical(self, old self) } else { @size() == old @size() - 1 }
   claim @capacity() == old @capacity()
+  claim apply.calls.size <= 2
 
   if @is_empty() { fail Empty {} }
   @stacks.pop(@combine)
@@ -60,5 +62,7 @@ pub fn Window.pop(edit self) fails Empty {
 
 // Returns the window's values combined from oldest to newest.
 pub fn Window.total(self) -> T {
+  claim apply.calls.size <= 1
+
   if @is_empty() { @empty_total } else { @stacks.total(@combine) }
 }

@@ -1,0 +1,93 @@
+// Stands for the total of the values numbered from `first` up to, but not including, `end`. The
+// stacks can't look inside a value, so if they get these right, they get any associative operation
+// right.
+data Run { first: Int, end: Int }
+
+const filler = Run { first: -1, end: -2 }
+
+// Stacks, and the run that they should hold. Each method checks what it does to them.
+data Checked { stacks: Stacks<Run>, contents: Run = Run { first: 0, end: 0 } }
+
+// Only neighbors that are still in the window may be combined, with the older one first.
+fn join_runs(older: Run, newer: Run, contents: Run, edit calls: Int) -> Run {
+  expect contents.first <= older.first < older.end
+  expect older.end == newer.first
+  expect newer.first < newer.end <= contents.end
+  calls += 1
+  Run { first: older.first, end: newer.end }
+}
+
+fn Checked.push(edit self) {
+  var calls = 0
+  value = Run { first: @contents.end, end: @contents.end + 1 }
+  @contents.end += 1
+  @stacks.push(value, (older, newer) => join_runs(older, newer, @contents, edit calls))
+  expect calls <= 3
+  @check_total()
+}
+
+fn Checked.pop(edit self) {
+  var calls = 0
+  @contents.first += 1
+  @stacks.pop((older, newer) => join_runs(older, newer, @contents, edit calls))
+  expect calls <= 2
+  @check_total()
+}
+
+fn Checked.check_total(self) {
+  expect @stacks.size == @contents.end - @contents.first
+  if @stacks.size == 0 { return }
+
+  var calls = 0
+  total = @stacks.total((older, newer) => join_runs(older, newer, @contents, edit calls))
+  expect total == @contents and calls <= 1
+}
+
+// These four numbers decide all that the next push or pop does.
+fn Stacks.layout(self) -> (Int, Int, Int, Int) { (@oldest, @size, @back_size, @steps_left) }
+
+test "a push and a pop are right from every layout that a small ring can reach" {
+  capacity = each(1..=20)
+  var pending: List<Checked> = [Checked { stacks: Stacks.new(capacity, filler) }]
+  var seen = Set<(Int, Int, Int, Int)>()
+  while pending.pop() is some(state) {
+    if seen.has(state.stacks.layout()) { continue }
+    seen.add(state.stacks.layout())
+
+    if state.stacks.size < capacity {
+      var pushed = state
+      pushed.push()
+      pending.push(pushed)
+    }
+
+    if state.stacks.size > 0 {
+      var popped = state
+      popped.pop()
+      pending.push(popped)
+    }
+  }
+
+  // At the least, the window has had each size at each place in the ring.
+  expect seen.size >= capacity * (capacity + 1)
+}
+
+test "a large ring takes no more calls to fill, slide and drain" {
+  capacity = each(1000, 1024, 30_001)
+  var state = Checked { stacks: Stacks.new(capacity, filler) }
+  for _ in 0..capacity { state.push() }
+  for _ in 0..2 * capacity {
+    state.pop()
+    state.push()
+  }
+
+  for _ in 0..capacity { state.pop() }
+}
+
+test "bursts of pushes and pops leave a large ring right" (bursts: List<(u8, u8)>) {
+  capacity = 300
+  var state = Checked { stacks: Stacks.new(capacity, filler) }
+  for (pushes, pops) in bursts {
+    for _ in 0..min(Int(pushes), capacity - state.stacks.size) { state.push() }
+    for _ in 0..min(Int(pops), state.stacks.size) { state.pop() }
+  }
+}
