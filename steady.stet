@@ -60,6 +60,16 @@ pub fn Window.pop(edit self) fails Empty {
   @stacks.pop(@combine)
 }
 
+// Adds a value as the newest, and first drops the oldest if the window is full.
+pub fn Window.slide(edit self, take value: T) {
+  claim @size() == min(old @size() + 1, @capacity())
+  claim @capacity() == old @capacity()
+  claim apply.calls.size <= 5
+
+  if @is_full() { @stacks.pop(@combine) }
+  @stacks.push(value, @combine)
+}
+
 // Returns the window's values combined from oldest to newest.
 pub fn Window.total(self) -> T {
   claim apply.calls.size <= 1

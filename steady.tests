@@ -30,10 +30,39 @@ test "a pop from an empty window is refused, and changes nothing" {
   expect window == before
 }
 
+fn larger(older: Int, newer: Int) -> Int { max(older, newer) }
+
+test "sliding keeps the latest values, and never mixes in the empty total" {
+  var window = Window<Int>.new(3, 0, larger)
+  expect window.total() == 0
+  var totals = List<Int>()
+  for value in [-5, -1, -7, -8, -9, -2] {
+    window.slide(value)
+    totals.push(window.total())
+  }
+
+  expect totals == [-5, -1, -1, -1, -7, -2]
+}
+
+fn add(older: F64, newer: F64) -> F64 { older + newer }
+
+test "a bad value stops mattering as soon as it has left" {
+  bad = each(1e300, F64.infinity(), 0.0 / 0.0)
+  var window = Window<F64>.new(8, 0.0, add)
+  for _ in 0..each(0..20) { window.slide(1.0) }
+  window.slide(bad)
+  for _ in 0..8 {
+    expect not (window.total() <= 8.0)
+    window.slide(1.0)
+  }
+
+  expect window.total() == 8.0
+}
+
 expect "{Full {}}" == "the window is full" and "{Empty {}}" == "the window is empty"
 
 type SmallCapacity = Int where 1 <= it <= 12
-type Step = push | pop
+type Step = push | pop | slide
 
 test "it agrees with a plain list" (capacity: SmallCapacity, steps: List<Step>) {
   var window = Window<Text>.new(capacity, "nothing", join), model = List<Text>()
@@ -49,6 +78,11 @@ test "it agrees with a plain list" (capacity: SmallCapacity, steps: List<Step>) 
       :pop => {
         window.pop()
         _ = model.remove(0)
+      }
+      :slide => {
+        window.slide(value)
+        model.push(value)
+        if model.size > capacity { _ = model.remove(0) }
       }
     }
 
