@@ -38,8 +38,10 @@ pub fn Window.capacity(self) -> Size { @stacks.slots.size }
 pub fn Window.is_empty(self) -> Bool { @size() == 0 }
 pub fn Window.is_full(self) -> Bool { @size() == @capacity() }
 
+// The calls below are inline because that halves the time of a step in bench/main.stet.
+
 // Adds a value as the newest.
-pub fn Window.push(edit self, take value: T) fails Full {
+pub inline fn Window.push(edit self, take value: T) fails Full {
   claim fails == (old @size() == old @capacity())
   claim if fails { identical(self, old self) } else { @size() == old @size() + 1 }
   claim @capacity() == old @capacity()
@@ -50,7 +52,7 @@ pub fn Window.push(edit self, take value: T) fails Full {
 }
 
 // Drops the oldest value. It can't be returned, because a partial total has taken its slot.
-pub fn Window.pop(edit self) fails Empty {
+pub inline fn Window.pop(edit self) fails Empty {
   claim fails == (old @size() == 0)
   claim if fails { identical(self, old self) } else { @size() == old @size() - 1 }
   claim @capacity() == old @capacity()
@@ -61,7 +63,7 @@ pub fn Window.pop(edit self) fails Empty {
 }
 
 // Adds a value as the newest, and first drops the oldest if the window is full.
-pub fn Window.slide(edit self, take value: T) {
+pub inline fn Window.slide(edit self, take value: T) {
   claim @size() == min(old @size() + 1, @capacity())
   claim @capacity() == old @capacity()
   claim apply.calls.size <= 5
@@ -71,7 +73,7 @@ pub fn Window.slide(edit self, take value: T) {
 }
 
 // Returns the window's values combined from oldest to newest.
-pub fn Window.total(self) -> T {
+pub inline fn Window.total(self) -> T {
   claim apply.calls.size <= 1
 
   if @is_empty() { @empty_total } else { @stacks.total(@combine) }
