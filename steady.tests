@@ -44,6 +44,19 @@ test "sliding keeps the latest values, and never mixes in the empty total" {
   expect totals == [-5, -1, -1, -1, -7, -2]
 }
 
+fn join_with(older: Text, newer: Text, separator: Str) -> Text { "{older}{separator}{newer}" }
+
+test "each window keeps its own operation, with the arguments that were filled in" {
+  var path = Window<Text>.new(2, "", join_with(_, _, "/"))
+  var row = Window<Text>.new(3, "", join_with(_, _, ", "))
+  for letter in ["a", "b", "c", "d"] {
+    path.slide(letter)
+    row.slide(letter)
+  }
+
+  expect path.total() == "c/d" and row.total() == "b, c, d"
+}
+
 fn add(older: F64, newer: F64) -> F64 { older + newer }
 
 test "a bad value stops mattering as soon as it has left" {
