@@ -56,9 +56,8 @@ These hold for every capacity. The proofs are checked for windows of Ints.
 - Otherwise a push adds one to the size and a pop takes one away. A slide adds one unless the window is full. The capacity never changes.
 - The limits in the table hold for `push`, `pop`, `slide` and `total`. The proof counts the calls of the one helper that applies your operation. That no call goes around the helper is only tested.
 - No index is ever outside the ring.
-- With `max` on Ints, the stacks take a fixed number of steps for a push, a pop or a query.
 
-The compiler also checks that those three never allocate or free memory, and nor does the gimbal's loop.
+The compiler also checks that the gimbal's loop never allocates or frees memory, and nor does a push, a pop or a query of the stacks with `max` on Ints.
 
 ## What's only tested
 That the total equals the values combined from oldest to newest is tested, and isn't proved. The tests cover:
@@ -66,3 +65,5 @@ That the total equals the values combined from oldest to newest is tested, and i
 - a push and a pop from every layout that a ring of up to 20 slots can reach, and long runs on larger rings, where every call of the operation is counted, and has to join neighbors that are still in the window;
 - every total of a window of three million values, as it fills, slides and drains;
 - the gimbal's first 2,200 totals against composing the readings in order, and all five million against its true turn, to within 10⁻¹² radians.
+
+Time itself is only measured, by bench/. Pushes, pops and queries have no loops or recursion.

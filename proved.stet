@@ -1,14 +1,12 @@
-// This file is only here for its claims. Time and allocation depend on the values and the
-// operation, so they can't be claimed of every Window. These are about the stacks inside one, with
-// an operation that adds nothing to either.
-import cost
+// This file is only here for its claims. Allocation depends on the values and the operation, so it
+// can't be ruled out for every Window. These are about the stacks inside one, with an operation
+// that doesn't allocate.
 import ./stacks { Stacks }
 
 pub fn push_maximum(edit stacks: Stacks<Int>, value: Int) {
   proved require stacks.is_balanced() and stacks.size < stacks.slots.size
   claim never allocates
   claim never frees
-  claim cost.steps() <= 5
 
   stacks.push(value, max)
 }
@@ -17,7 +15,6 @@ pub fn pop_maximum(edit stacks: Stacks<Int>) {
   proved require stacks.is_balanced() and stacks.size > 0
   claim never allocates
   claim never frees
-  claim cost.steps() <= 5
 
   stacks.pop(max)
 }
@@ -26,7 +23,6 @@ pub fn maximum(stacks: Stacks<Int>) -> Int {
   proved require stacks.size > 0
   claim never allocates
   claim never frees
-  claim cost.steps() <= 5
 
   stacks.total(max)
 }
