@@ -46,7 +46,9 @@ pub fn Stacks.new(capacity: Size, filler: T) -> Stacks<T> {
   require capacity >= 1
   claim result.size == 0 and result.slots.size == capacity and result.is_balanced()
 
-  Stacks { slots: List.filled(capacity, filler), back_total: filler, joined_total: filler }
+  // List.filled would leave a ring of zeros unwritten, and a push would then wait for each page.
+  slots = List.filled_by(capacity, _ => filler)
+  Stacks { slots, back_total: filler, joined_total: filler }
 }
 
 pub fn Stacks.push(edit self, take value: T, combine: fn(T, T) -> T) {

@@ -23,7 +23,8 @@ Empty is Shown {
   fn text(self) -> LogLine { "the window is empty" }
 }
 
-// Makes an empty window, and allocates its ring.
+// Makes an empty window. It allocates the ring and writes all of it, so no later call waits for
+// the system to supply a page.
 //
 // combine(older, newer) has to be associative. empty_total is what `total` returns for an empty
 // window. It's never combined with anything, so it needn't be an identity.
