@@ -1,110 +1,191 @@
-// The two stacks of the classic queue, in one ring, with the reversal done a step at a time. The
-// schedule is that of DABA Lite (Tangwongsan, Hirzel and Schneider, 2021).
+// The two stacks of the classic queue, in one ring, with the reversal done a step at a time.
 //
-// New values go on the back stack, which keeps them as they came, and their total beside them. Old
-// ones leave from the front stack, where each slot holds the total from itself to that stack's end.
-// So the window's total is the oldest slot combined with the back's total.
+// New values go on the back stack, which keeps them as they came. Old ones leave from the front
+// stack, where each slot holds the total from itself to that stack's end. So the window's total is
+// the oldest slot combined with the total of the rest, which is kept up to date beside the ring.
 //
 // The classic queue waits until the front is empty, and then reverses the whole back into it. Here
-// the back joins the front as soon as it's as long as the front, and the slots are put right over
-// the pushes and pops that follow. From oldest to newest, the window is then:
+// the back joins the front as soon as it's as long as the front. A cursor then goes from the new
+// front's end to the oldest slot, and puts one slot right at each step. Meanwhile the window is:
 //
-//   part    slots          each slot holds
-//   ready   back_size + 1  the total to the end of the front
-//   short   steps_left     the total to the end of this part, which is where the front used to end
-//   raw     steps_left     a value as it came
-//   ready   the rest       the total to the end of the front
-//   back    back_size      a value as it came
+//   part    from       each slot holds
+//   short   oldest     the total up to middle, which is where the front used to end
+//   raw     middle     a value as it came
+//   ready   cursor     the total up to front_end
+//   back    front_end  a value as it came
 //
-// Each push or pop takes one step, which finishes the first short slot and the last raw one. So the
-// oldest slot is always ready, and the work is over before the back can catch up again.
+// Every push takes a step, so the work is over before the back can catch up again. A pop only takes
+// one if the raw part would be left longer than the short part, so the oldest slot is never raw.
+// Short slots that leave before the cursor reaches them cost nothing.
 
 must only panic explicitly
 
+import hint
+
+type Stage =
+  | front_only  // Every slot is ready, and the back is empty.
+  | waiting     // The whole front is ready, and the back is shorter than it.
+  | reversing   // The cursor is going through the raw slots.
+  | joining     // The cursor is going through the short slots.
+
 pub type Stacks<T: Owned + Copy> {
   pub readonly slots: List<T>,
-
-  // The index in slots of the oldest value.
-  oldest: Size = 0,
   pub readonly size: Size = 0,
-  back_size: Size = 0,
-  steps_left: Size = 0,
+  stage: Stage = :front_only,
 
-  // The total of the back stack, unless that's empty.
+  // These are indexes in slots. The last three are only used while the cursor is on its way.
+  oldest: Size = 0,
+  middle: Size = 0,
+  cursor: Size = 0,
+  front_end: Size = 0,
+
+  // While reversing, this is how much longer the short part is than the raw part. With no cursor,
+  // it's how much longer the front is than the back.
+  slack: Int = 0,
+
+  // The total of the values that the oldest slot doesn't cover, unless the stage is front_only.
+  rest_total: T,
+
+  // While the cursor is on its way, these are the total of the back, unless that's empty, and of
+  // the raw values that the cursor has passed.
   back_total: T,
+  reversed_total: T,
+} where oldest < slots.size and cursor < slots.size and size <= slots.size
 
-  // The total of the values that last joined the front, which is what a short slot lacks.
-  joined_total: T,
-}
-  claim @oldest < @slots.size and @size <= @slots.size
-
-// Whether the parts in the table above fit in the window. That's so between calls.
-pub spec fn Stacks.is_balanced(self) -> Bool { 2 * (@back_size + @steps_left) < max(@size, 1) }
-
-// The filler only takes up the slots that aren't in use, and is never combined.
-pub fn Stacks.new(capacity: Size, filler: T) -> Stacks<T> {
-  require capacity >= 1
-  claim result.size == 0 and result.slots.size == capacity and result.is_balanced()
-
-  // List.filled would leave a ring of zeros unwritten, and a push would then wait for each page.
-  slots = List.filled_by(capacity, _ => filler)
-  Stacks { slots, back_total: filler, joined_total: filler }
-}
-
-pub fn Stacks.push(edit self, take value: T, combine: fn(T, T) -> T) {
-  proved require @is_balanced() and @size < @slots.size
-  claim @is_balanced() and @size == old @size + 1 and @slots.size == old @slots.size
-
-  @back_total = if @back_size == 0 { value } else { apply(combine, @back_total, value) }
-  @slots[@index_of(@size)] = value
-  @size += 1
-  @back_size += 1
-  @rebalance(combine)
-}
-
-pub fn Stacks.pop(edit self, combine: fn(T, T) -> T) {
-  proved require @is_balanced() and @size > 0
-  claim @is_balanced() and @size == old @size - 1 and @slots.size == old @slots.size
-
-  @oldest = @index_of(1)
-  @size -= 1
-  @rebalance(combine)
-}
-
-pub fn Stacks.total(self, combine: fn(T, T) -> T) -> T {
-  proved require @size > 0
-
-  if @back_size == 0 { @slots[@oldest] } else { apply(combine, @slots[@oldest], @back_total) }
-}
-
-// After a push or a pop, the first ready part is one slot too small. This makes it up.
-fn Stacks.rebalance(edit self, combine: fn(T, T) -> T) {
-  if @steps_left > 0 {
-    @finish_short_slot(combine)
-    @finish_raw_slot(combine)
-    @steps_left -= 1
-  } else if @back_size > 0 and 2 * @back_size >= @size {
-    // The old front is as long as the back, or is empty if this is the window's first value.
-    old_front_size = @size - @back_size
-    @back_size = 0
-    if old_front_size == 0 { return }
-
-    // This is the first step. The last raw slot ends the front, so it's already its own total.
-    @joined_total = @back_total
-    @finish_short_slot(combine)
-    @steps_left = old_front_size - 1
+// Whether the parts are in order, and the work is on schedule. That's so between calls.
+pub spec fn Stacks.is_balanced(self) -> Bool {
+  front = @offset_of_end(@front_end)
+  unready = @offset_of(@cursor)
+  short = @offset_of(@middle)
+  is_on_time = @front_end < @slots.size and front <= @size and unready + (@size - front) < front
+  match @stage {
+    :front_only => @slack == @size
+    :waiting => 0 < @slack < @size and (@size - @slack) % 2 == 0
+    :reversing =>
+      is_on_time and @middle < @slots.size and 0 < unready - short == short - @slack and @slack >= 0
+    :joining => is_on_time and unready > 0
   }
 }
 
-fn Stacks.finish_short_slot(edit self, combine: fn(T, T) -> T) {
-  first_short = @index_of(@back_size)
-  @slots[first_short] = apply(combine, @slots[first_short], @joined_total)
+// The methods are all inline, so that a caller's loop can keep the fields in registers.
+
+// The filler only takes up the slots that aren't in use, and is never combined.
+pub inline fn Stacks.new(capacity: Size, filler: T) -> Stacks<T> {
+  require capacity >= 1
+  tested claim result.size == 0 and result.slots.size == capacity and result.is_balanced()
+
+  // List.filled would leave a ring of zeros unwritten, and a push would then wait for each page.
+  slots = List.filled_by(capacity, _ => filler)
+  Stacks { slots, rest_total: filler, back_total: filler, reversed_total: filler }
 }
 
-fn Stacks.finish_raw_slot(edit self, combine: fn(T, T) -> T) {
-  raw_end = @back_size + 2 * @steps_left
-  last_raw = @index_of(raw_end - 1)
-  @slots[last_raw] = apply(combine, @slots[last_raw], @slots[@index_of(raw_end)])
+pub inline fn Stacks.push(edit self, take value: T, combine: fn(T, T) -> T) {
+  require @size < @slots.size
+  tested claim @size == old @size + 1 and @slots.size == old @slots.size
+  tested claim if (old self).is_balanced() { @is_balanced() }
+
+  newest = @index_of(@size)
+  @slots[newest] = value
+  @size += 1
+  if @stage is :front_only {
+    hint.cold_path()
+    @rest_total = value
+    @stage = :waiting
+  } else {
+    @rest_total = apply(combine, @rest_total, value)
+  }
+
+  if @stage is :waiting {
+    @count_down()
+    return
+  }
+
+  if newest == @front_end {
+    hint.cold_path()
+    @back_total = value
+  } else {
+    @back_total = apply(combine, @back_total, value)
+  }
+
+  total = @ready_next_slot(combine)
+  if @stage is :joining {
+    @finish_if_ready()
+  } else {
+    @reversed_total = total
+    @slack += 1
+    if @cursor == @middle { @stage = :joining }
+  }
+}
+
+pub inline fn Stacks.pop(edit self, combine: fn(T, T) -> T) {
+  require @size > 0
+  tested claim @size == old @size - 1 and @slots.size == old @slots.size
+  tested claim if (old self).is_balanced() { @is_balanced() }
+
+  @size -= 1
+  @oldest = if @oldest + 1 == @slots.size { 0 } else { @oldest + 1 }
+  match @stage {
+    :reversing if @slack > 0 => @slack -= 1
+    :reversing => {
+      @reversed_total = @ready_next_slot(combine)
+      if @cursor == @middle {
+        @stage = :joining
+        @finish_if_ready()
+      }
+    }
+    :joining => @finish_if_ready()
+    :front_only | :waiting => @count_down()
+  }
+}
+
+pub inline fn Stacks.total(self, empty_total: T, combine: fn(T, T) -> T) -> T {
+  if @stage is :front_only {
+    hint.cold_path()
+    return if @size > 0 { @slots[@oldest] } else { empty_total }
+  }
+
+  apply(combine, @slots[@oldest], @rest_total)
+}
+
+// The back has gained one on the front. If it has caught up, the two are joined.
+inline fn Stacks.count_down(edit self) {
+  if @slack > 1 {
+    @slack -= 1
+    return
+  }
+
+  if @size < 2 {
+    @stage = :front_only
+    @slack = @size
+    return
+  }
+
+  // The newest slot ends the new front, so it's already its own total.
+  @middle = @index_of(@size / 2)
+  @cursor = @index_of(@size - 1)
+  @front_end = @index_of(@size)
+  @reversed_total = @slots[@cursor]
+  @slack = 1
+  @stage = if @size == 2 { :joining } else { :reversing }
+}
+
+// Takes one step, and returns the slot's new total. Whether it was raw or short, what it lacked is
+// the raw values that the cursor has passed.
+inline fn Stacks.ready_next_slot(edit self, combine: fn(T, T) -> T) -> T {
+  if @cursor == 0 { @cursor = @slots.size - 1 } else { @cursor -= 1 }
+  total = apply(combine, @slots[@cursor], @reversed_total)
+  @slots[@cursor] = total
+  total
+}
+
+// Once the oldest slot is ready, all that it doesn't cover is the back.
+inline fn Stacks.finish_if_ready(edit self) {
+  if @cursor != @oldest { return }
+
+  front = @offset_of_end(@front_end)
+  @rest_total = @back_total
+  @slack = front - (@size - front)
+  @stage = if front == @size { :front_only } else { :waiting }
 }
 
 // Every use of the operation has to go through here, since the limits on calls count this function.
@@ -112,10 +193,16 @@ pub inline fn apply<T>(combine: fn(T, T) -> T, older: T, newer: T) -> T { combin
 
 // Returns the index of the slot that's this many places after the oldest. It wraps by subtracting,
 // since a division would take longer than the rest of a step.
-fn Stacks.index_of(self, offset: Int) -> Size {
-  proved require 0 <= offset <= @slots.size
-  claim result < @slots.size
-
+inline fn Stacks.index_of(self, offset: Int) -> Int {
   index = @oldest + offset
   if index < @slots.size { index } else { index - @slots.size }
+}
+
+spec fn Stacks.offset_of(self, index: Int) -> Int {
+  if index >= @oldest { index - @oldest } else { index + @slots.size - @oldest }
+}
+
+// Returns how many slots come before this end. If it's at the oldest slot, that's all of them.
+inline fn Stacks.offset_of_end(self, end: Size) -> Int {
+  if end > @oldest { end - @oldest } else { end + @slots.size - @oldest }
 }

@@ -30,26 +30,33 @@ fn Checked.pop(edit self) {
   var calls = 0
   @contents.first += 1
   @stacks.pop((older, newer) => join_runs(older, newer, @contents, edit calls))
-  expect calls <= 2
+  expect calls <= 1
   @check_total()
 }
 
 fn Checked.check_total(self) {
   expect @stacks.size == @contents.end - @contents.first
-  if @stacks.size == 0 { return }
 
   var calls = 0
-  total = @stacks.total((older, newer) => join_runs(older, newer, @contents, edit calls))
-  expect total == @contents and calls <= 1
+  total = @stacks.total(filler, (older, newer) => join_runs(older, newer, @contents, edit calls))
+  expect total == if @stacks.size == 0 { filler } else { @contents }
+  expect calls <= 1
 }
 
-// These four numbers decide all that the next push or pop does.
-fn Stacks.layout(self) -> (Int, Int, Int, Int) { (@oldest, @size, @back_size, @steps_left) }
+// These numbers decide all that the next call does.
+fn Stacks.layout(self) -> List<Int> {
+  always: List<Int> = [Int(@stage), @oldest, @size]
+  match @stage {
+    :front_only | :waiting => always + [@slack]
+    :reversing => always + [@slack, @middle, @cursor, @front_end]
+    :joining => always + [@cursor, @front_end]
+  }
+}
 
 test "a push and a pop are right from every layout that a small ring can reach" {
   capacity = each(1..=20)
   var pending: List<Checked> = [Checked { stacks: Stacks.new(capacity, filler) }]
-  var seen = Set<(Int, Int, Int, Int)>()
+  var seen = Set<List<Int>>()
   while pending.pop() is some(state) {
     if seen.has(state.stacks.layout()) { continue }
     seen.add(state.stacks.layout())

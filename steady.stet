@@ -28,7 +28,11 @@ Empty is Shown {
 //
 // combine(older, newer) has to be associative. empty_total is what `total` returns for an empty
 // window. It's never combined with anything, so it needn't be an identity.
-pub fn Window.new(capacity: Capacity, empty_total: T, take combine: fn(T, T) -> T) -> Window<T> {
+pub inline fn Window.new(
+  capacity: Capacity,
+  empty_total: T,
+  take combine: fn(T, T) -> T,
+) -> Window<T> {
   claim result.size() == 0 and result.capacity() == capacity
 
   Window { stacks: Stacks.new(capacity, empty_total), empty_total, combine }
@@ -39,7 +43,7 @@ pub fn Window.capacity(self) -> Size { @stacks.slots.size }
 pub fn Window.is_empty(self) -> Bool { @size() == 0 }
 pub fn Window.is_full(self) -> Bool { @size() == @capacity() }
 
-// The calls below are inline because that halves the time of a step in bench/main.stet.
+// The calls below are inline, so that they and the operation become part of the caller's loop.
 
 // Adds a value as the newest.
 pub inline fn Window.push(edit self, take value: T) fails Full {
@@ -57,7 +61,7 @@ pub inline fn Window.pop(edit self) fails Empty {
   claim fails == (old @size() == 0)
   claim if fails { identical(self, old self) } else { @size() == old @size() - 1 }
   claim @capacity() == old @capacity()
-  claim apply.calls.size <= 2
+  claim apply.calls.size <= 1
 
   if @is_empty() { fail Empty {} }
   @stacks.pop(@combine)
@@ -67,7 +71,7 @@ pub inline fn Window.pop(edit self) fails Empty {
 pub inline fn Window.slide(edit self, take value: T) {
   claim @size() == min(old @size() + 1, @capacity())
   claim @capacity() == old @capacity()
-  claim apply.calls.size <= 5
+  claim apply.calls.size <= 4
 
   if @is_full() { @stacks.pop(@combine) }
   @stacks.push(value, @combine)
@@ -77,5 +81,5 @@ pub inline fn Window.slide(edit self, take value: T) {
 pub inline fn Window.total(self) -> T {
   claim apply.calls.size <= 1
 
-  if @is_empty() { @empty_total } else { @stacks.total(@combine) }
+  @stacks.total(@empty_total, @combine)
 }
