@@ -19,6 +19,13 @@ pub fn pop_maximum(edit stacks: Stacks<Int>) {
   stacks.pop(max)
 }
 
+pub fn slide_maximum(edit stacks: Stacks<Int>, value: Int) {
+  claim never allocates
+  claim never frees
+
+  stacks.slide(value, max)
+}
+
 pub fn maximum(stacks: Stacks<Int>) -> Int {
   claim never allocates
   claim never frees

@@ -17,6 +17,10 @@
 // Every push takes a step, so the work is over before the back can catch up again. A pop only takes
 // one if the raw part would be left longer than the short part, so the oldest slot is never raw.
 // Short slots that leave before the cursor reaches them cost nothing.
+//
+// A full window that only slides is reversing nearly all the time, at one step for each slide. So a
+// slide looks ahead for how long nothing else will happen, and the slides in that stretch are
+// short.
 
 must only panic explicitly
 
@@ -43,6 +47,10 @@ pub type Stacks<T: Owned + Copy> {
   // it's how much longer the front is than the back.
   slack: Int = 0,
 
+  // Until oldest reaches this index, a slide takes a raw step, no index wraps and no part begins or
+  // ends. It's 0 after a push or a pop.
+  stretch_end: Size = 0,
+
   // The total of the values that the oldest slot doesn't cover, unless the stage is front_only.
   rest_total: T,
 
@@ -50,7 +58,12 @@ pub type Stacks<T: Owned + Copy> {
   // the raw values that the cursor has passed.
   back_total: T,
   reversed_total: T,
-} where oldest < slots.size and cursor < slots.size and size <= slots.size
+}
+  where oldest < slots.size,
+    cursor < slots.size,
+    size <= slots.size,
+    stretch_end < slots.size,
+    stretch_end - oldest <= cursor
 
 // Whether the parts are in order, and the work is on schedule. That's so between calls.
 pub spec fn Stacks.is_balanced(self) -> Bool {
@@ -58,7 +71,11 @@ pub spec fn Stacks.is_balanced(self) -> Bool {
   unready = @offset_of(@cursor)
   short = @offset_of(@middle)
   is_on_time = @front_end < @slots.size and front <= @size and unready + (@size - front) < front
-  match @stage {
+  is_clear_ahead = @stage is :reversing
+    and @size == @slots.size
+    and front < @size
+    and @stretch_end - @oldest < unready - short
+  (@stretch_end <= @oldest or is_clear_ahead) and match @stage {
     :front_only => @slack == @size
     :waiting => 0 < @slack < @size and (@size - @slack) % 2 == 0
     :reversing =>
@@ -84,6 +101,7 @@ pub inline fn Stacks.push(edit self, take value: T, combine: fn(T, T) -> T) {
   tested claim @size == old @size + 1 and @slots.size == old @slots.size
   tested claim if (old self).is_balanced() { @is_balanced() }
 
+  @stretch_end = 0
   newest = @index_of(@size)
   @slots[newest] = value
   @size += 1
@@ -122,6 +140,7 @@ pub inline fn Stacks.pop(edit self, combine: fn(T, T) -> T) {
   tested claim @size == old @size - 1 and @slots.size == old @slots.size
   tested claim if (old self).is_balanced() { @is_balanced() }
 
+  @stretch_end = 0
   @size -= 1
   @oldest = if @oldest + 1 == @slots.size { 0 } else { @oldest + 1 }
   match @stage {
@@ -135,6 +154,32 @@ pub inline fn Stacks.pop(edit self, combine: fn(T, T) -> T) {
     }
     :joining => @finish_if_ready()
     :front_only | :waiting => @count_down()
+  }
+}
+
+// Pushes, after a pop if the ring is full.
+pub inline fn Stacks.slide(edit self, take value: T, combine: fn(T, T) -> T) {
+  tested claim @size == min(old @size + 1, @slots.size) and @slots.size == old @slots.size
+  tested claim if (old self).is_balanced() { @is_balanced() }
+
+  if @oldest < @stretch_end {
+    @back_total = apply(combine, @back_total, value)
+    @rest_total = apply(combine, @rest_total, value)
+    @cursor -= 1
+    total = apply(combine, @slots[@cursor], @reversed_total)
+    @slots[@cursor] = total
+    @reversed_total = total
+    @slots[@oldest] = value
+    @oldest += 1
+    return
+  }
+
+  if @size == @slots.size { @pop(combine) }
+  @push(value, combine)
+  if @size == @slots.size and @stage is :reversing and @oldest != @front_end {
+    // The stretch stops short of the last raw slot, and at either end of the ring.
+    steps = if @cursor > @middle { @cursor - @middle - 1 } else { @cursor }
+    @stretch_end = min(@oldest + steps, @slots.size - 1)
   }
 }
 

@@ -34,6 +34,16 @@ fn Checked.pop(edit self) {
   @check_total()
 }
 
+fn Checked.slide(edit self) {
+  var calls = 0
+  value = Run { first: @contents.end, end: @contents.end + 1 }
+  @contents.end += 1
+  @contents.first = max(@contents.first, @contents.end - @stacks.slots.size)
+  @stacks.slide(value, (older, newer) => join_runs(older, newer, @contents, edit calls))
+  expect calls <= 4
+  @check_total()
+}
+
 fn Checked.check_total(self) {
   expect @stacks.size == @contents.end - @contents.first
 
@@ -45,7 +55,7 @@ fn Checked.check_total(self) {
 
 // These numbers decide all that the next call does.
 fn Stacks.layout(self) -> List<Int> {
-  always: List<Int> = [Int(@stage), @oldest, @size]
+  always: List<Int> = [Int(@stage), @oldest, @size, @stretch_end]
   match @stage {
     :front_only | :waiting => always + [@slack]
     :reversing => always + [@slack, @middle, @cursor, @front_end]
@@ -53,7 +63,7 @@ fn Stacks.layout(self) -> List<Int> {
   }
 }
 
-test "a push and a pop are right from every layout that a small ring can reach" {
+test "a push, a pop and a slide are right from every layout that a small ring can reach" {
   capacity = each(1..=20)
   var pending: List<Checked> = [Checked { stacks: Stacks.new(capacity, filler) }]
   var seen = Set<List<Int>>()
@@ -72,6 +82,10 @@ test "a push and a pop are right from every layout that a small ring can reach" 
       popped.pop()
       pending.push(popped)
     }
+
+    var slid = state
+    slid.slide()
+    pending.push(slid)
   }
 
   // At the least, the window has had each size at each place in the ring.
@@ -87,14 +101,36 @@ test "a large ring takes no more calls to fill, slide and drain" {
     state.push()
   }
 
+  for _ in 0..2 * capacity { state.slide() }
   for _ in 0..capacity { state.pop() }
 }
 
-test "bursts of pushes and pops leave a large ring right" (bursts: List<(u8, u8)>) {
+// The speed of a slide depends on this, and no answer would show if it stopped being so.
+test "a full window slides in long stretches, wherever in the ring it began" {
+  capacity = each(300, 301)
+  var state = Checked { stacks: Stacks.new(capacity, filler) }
+  for _ in 0..each(0, 1, 77, 150, 299) {
+    state.push()
+    state.pop()
+  }
+
+  for _ in 0..2 * capacity { state.slide() }
+
+  var outside = 0
+  for _ in 0..capacity {
+    outside += Int(state.stacks.oldest >= state.stacks.stretch_end)
+    state.slide()
+  }
+
+  expect outside <= 12
+}
+
+test "bursts of pushes, slides and pops leave a large ring right" (bursts: List<(u8, u8, u8)>) {
   capacity = 300
   var state = Checked { stacks: Stacks.new(capacity, filler) }
-  for (pushes, pops) in bursts {
+  for (pushes, slides, pops) in bursts {
     for _ in 0..min(Int(pushes), capacity - state.stacks.size) { state.push() }
+    for _ in 0..slides { state.slide() }
     for _ in 0..min(Int(pops), state.stacks.size) { state.pop() }
   }
 }

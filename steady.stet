@@ -73,8 +73,7 @@ pub inline fn Window.slide(edit self, take value: T) {
   claim @capacity() == old @capacity()
   claim apply.calls.size <= 4
 
-  if @is_full() { @stacks.pop(@combine) }
-  @stacks.push(value, @combine)
+  @stacks.slide(value, @combine)
 }
 
 // Returns the window's values combined from oldest to newest.
