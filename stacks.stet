@@ -103,28 +103,18 @@ pub inline fn Stacks.push(edit self, take value: T, combine: fn(T, T) -> T) {
 
   @stretch_end = 0
   newest = @index_of(@size)
-  @slots[newest] = value
   @size += 1
-  if @stage is :front_only {
-    hint.cold_path()
-    @rest_total = value
-    @stage = :waiting
-  } else {
-    @rest_total = apply(combine, @rest_total, value)
-  }
 
-  if @stage is :waiting {
+  // With the slot written second, the compiler keeps the value in a register for both branches.
+  @rest_total = if @stage is :front_only { value } else { apply(combine, @rest_total, value) }
+  @slots[newest] = value
+  if @stage is :front_only | :waiting {
+    @stage = :waiting
     @count_down()
     return
   }
 
-  if newest == @front_end {
-    hint.cold_path()
-    @back_total = value
-  } else {
-    @back_total = apply(combine, @back_total, value)
-  }
-
+  @back_total = if newest == @front_end { value } else { apply(combine, @back_total, value) }
   total = @ready_next_slot(combine)
   if @stage is :joining {
     @finish_if_ready()
