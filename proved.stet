@@ -4,7 +4,7 @@
 import ./stacks { Stacks }
 
 pub fn push_maximum(edit stacks: Stacks<Int>, value: Int) {
-  proved require stacks.size < stacks.slots.size
+  proved require stacks.is_balanced() and stacks.size < stacks.slots.size
   claim never allocates
   claim never frees
 
@@ -12,7 +12,7 @@ pub fn push_maximum(edit stacks: Stacks<Int>, value: Int) {
 }
 
 pub fn pop_maximum(edit stacks: Stacks<Int>) {
-  proved require stacks.size > 0
+  proved require stacks.is_balanced() and stacks.size > 0
   claim never allocates
   claim never frees
 
@@ -20,6 +20,7 @@ pub fn pop_maximum(edit stacks: Stacks<Int>) {
 }
 
 pub fn slide_maximum(edit stacks: Stacks<Int>, value: Int) {
+  proved require stacks.is_balanced()
   claim never allocates
   claim never frees
 

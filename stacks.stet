@@ -89,7 +89,7 @@ pub spec fn Stacks.is_balanced(self) -> Bool {
 // The filler only takes up the slots that aren't in use, and is never combined.
 pub inline fn Stacks.new(capacity: Size, filler: T) -> Stacks<T> {
   require capacity >= 1
-  tested claim result.size == 0 and result.slots.size == capacity and result.is_balanced()
+  claim result.size == 0 and result.slots.size == capacity and result.is_balanced()
 
   // List.filled would leave a ring of zeros unwritten, and a push would then wait for each page.
   slots = List.filled_by(capacity, _ => filler)
@@ -98,8 +98,8 @@ pub inline fn Stacks.new(capacity: Size, filler: T) -> Stacks<T> {
 
 pub inline fn Stacks.push(edit self, take value: T, combine: fn(T, T) -> T) {
   require @size < @slots.size
-  tested claim @size == old @size + 1 and @slots.size == old @slots.size
-  tested claim if (old self).is_balanced() { @is_balanced() }
+  proved require @is_balanced()
+  claim @is_balanced() and @size == old @size + 1 and @slots.size == old @slots.size
 
   @stretch_end = 0
   newest = @index_of(@size)
@@ -127,8 +127,8 @@ pub inline fn Stacks.push(edit self, take value: T, combine: fn(T, T) -> T) {
 
 pub inline fn Stacks.pop(edit self, combine: fn(T, T) -> T) {
   require @size > 0
-  tested claim @size == old @size - 1 and @slots.size == old @slots.size
-  tested claim if (old self).is_balanced() { @is_balanced() }
+  proved require @is_balanced()
+  claim @is_balanced() and @size == old @size - 1 and @slots.size == old @slots.size
 
   @stretch_end = 0
   @size -= 1
@@ -149,8 +149,9 @@ pub inline fn Stacks.pop(edit self, combine: fn(T, T) -> T) {
 
 // Pushes, after a pop if the ring is full.
 pub inline fn Stacks.slide(edit self, take value: T, combine: fn(T, T) -> T) {
-  tested claim @size == min(old @size + 1, @slots.size) and @slots.size == old @slots.size
-  tested claim if (old self).is_balanced() { @is_balanced() }
+  proved require @is_balanced()
+  claim @is_balanced() and @size == min(old @size + 1, @slots.size)
+  claim @slots.size == old @slots.size
 
   if @oldest < @stretch_end {
     @back_total = apply(combine, @back_total, value)
