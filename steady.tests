@@ -104,3 +104,24 @@ test "it agrees with a plain list" (capacity: SmallCapacity, steps: List<Step>) 
     expect window.is_empty() == model.is_empty() and window.is_full() == (model.size == capacity)
   }
 }
+
+// Single steps seldom fill a window and then leave it sliding, which has a path of its own.
+test "long runs of slides agree with a plain list" (runs: List<(u8, SmallCapacity)>) {
+  capacity = each(9, 16, 41)
+  var window = Window<Text>.new(capacity, "", join), model = List<Text>(), number = 0
+  for (slides, pops) in runs {
+    for _ in 0..slides {
+      number += 1
+      window.slide("{number},")
+      model.push("{number},")
+      if model.size > capacity { _ = model.remove(0) }
+      expect window.total() == model.join("") and window.size() == model.size
+    }
+
+    for _ in 0..min(pops, model.size) {
+      window.pop()
+      _ = model.remove(0)
+      expect window.total() == model.join("") and window.size() == model.size
+    }
+  }
+}
