@@ -63,7 +63,8 @@ pub type Stacks<T: Owned + Copy> {
     cursor < slots.size,
     size <= slots.size,
     stretch_end < slots.size,
-    stretch_end - oldest <= cursor
+    stretch_end - oldest <= cursor,
+    stage is not :reversing or 0 <= slack <= size
 
 // Whether the parts are in order, and the work is on schedule. That's so between calls.
 pub spec fn Stacks.is_balanced(self) -> Bool {

@@ -1,0 +1,31 @@
+#!/bin/sh
+# A control loop may say `must not panic`, which covers the package's code too, and rejects even the
+# guard on a count. Only a project of its own shows that, since it sees less than our proofs do.
+set -e
+package=$PWD
+project=$(mktemp -d)
+trap 'rm -rf "$project"' EXIT
+cd "$project"
+cp "$package/package.stet" .
+mkdir src
+cat > src/main.stet <<'STET'
+must not panic
+
+import local/steady { Window }
+
+fn larger(older: u32, newer: u32) -> u32 { max(older, newer) }
+
+pub fn tick(edit window: Window<u32>, reading: u32) -> u32 {
+  window.slide(reading)
+  window.pop() catch _ {}
+  window.push(reading) catch _ {}
+  window.total()
+}
+
+fn main() {
+  var window = Window<u32>.new(3, 0, larger)
+  for reading in [u32(5), 4, 1, 3, 2] { Console.print("{tick(edit window, reading)}") }
+}
+STET
+stet add "$package" local/steady
+stet prove
