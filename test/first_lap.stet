@@ -14,22 +14,30 @@ fn page_faults() -> Int {
   after_name.words().get(7)?.to_int() else panic("the eighth field after the name is a count")
 }
 
+fn faults_while_filling(capacity: Int) -> Int {
+  var window = Window<Int>.new(capacity, 0, larger)
+
+  // The first count may take pages of its own.
+  _ = page_faults()
+  before = page_faults()
+  for reading in 0..capacity { window.slide(reading) }
+  count = page_faults() - before
+  if window.total() != capacity - 1 { panic("the last reading is the highest") }
+  count
+}
+
 fn main() {
   if not io.exists("/proc/self/stat") {
     io.save("{Env.get("SKIP_FILE") else return}", "this system doesn't report page faults")
     return
   }
 
+  // Code takes page faults too, the first time that it runs, and those aren't the ring's.
+  _ = faults_while_filling(1000)
+
   // Each ring spans ten huge pages or more.
   for capacity in [3_000_000, 10_000_000] {
-    var window = Window<Int>.new(capacity, 0, larger)
-
-    // The first count may take pages of its own.
-    _ = page_faults()
-    before = page_faults()
-    for reading in 0..capacity { window.slide(reading) }
-    count = page_faults() - before
+    count = faults_while_filling(capacity)
     if count > 0 { fail PageFaults { count } }
-    if window.total() != capacity - 1 { panic("the last reading is the highest") }
   }
 }
