@@ -24,8 +24,6 @@
 
 must only panic explicitly
 
-import hint
-
 type Stage =
   | front_only  // Every slot is ready, and the back is empty.
   | waiting     // The whole front is ready, and the back is shorter than it.
@@ -176,12 +174,8 @@ pub inline fn Stacks.slide(edit self, take value: T, combine: fn(T, T) -> T) {
 }
 
 pub inline fn Stacks.total(self, empty_total: T, combine: fn(T, T) -> T) -> T {
-  if @stage is :front_only {
-    hint.cold_path()
-    return if @size > 0 { @slots[@oldest] } else { empty_total }
-  }
-
-  apply(combine, @slots[@oldest], @rest_total)
+  if @stage is not :front_only { return apply(combine, @slots[@oldest], @rest_total) }
+  if @size > 0 { @slots[@oldest] } else { empty_total }
 }
 
 // The back has gained one on the front. If it has caught up, the two are joined.
