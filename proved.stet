@@ -4,6 +4,7 @@
 import ./stacks { Stacks }
 
 pub fn push_maximum(edit stacks: Stacks<Int>, value: Int) {
+  require stacks.size < stacks.slots.size
   proved require stacks.is_balanced() and stacks.size < stacks.slots.size
   claim never allocates
   claim never frees
@@ -12,6 +13,7 @@ pub fn push_maximum(edit stacks: Stacks<Int>, value: Int) {
 }
 
 pub fn pop_maximum(edit stacks: Stacks<Int>) {
+  require stacks.size > 0
   proved require stacks.is_balanced() and stacks.size > 0
   claim never allocates
   claim never frees

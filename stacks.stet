@@ -95,9 +95,11 @@ pub inline fn Stacks.new(capacity: Size, filler: T) -> Stacks<T> {
   Stacks { slots, rest_total: filler, back_total: filler, reversed_total: filler }
 }
 
+// Here and in pop, the condition on the size is stated twice. The plain one removes the body's
+// guards, and the proved one refuses a caller that would leave it to be tested at run time.
 pub inline fn Stacks.push(edit self, take value: T, combine: fn(T, T) -> T) {
   require @size < @slots.size
-  proved require @is_balanced()
+  proved require @size < @slots.size and @is_balanced()
   claim @is_balanced() and @size == old @size + 1 and @slots.size == old @slots.size
 
   @stretch_end = 0
@@ -126,7 +128,7 @@ pub inline fn Stacks.push(edit self, take value: T, combine: fn(T, T) -> T) {
 
 pub inline fn Stacks.pop(edit self, combine: fn(T, T) -> T) {
   require @size > 0
-  proved require @is_balanced()
+  proved require @size > 0 and @is_balanced()
   claim @is_balanced() and @size == old @size - 1 and @slots.size == old @slots.size
 
   @stretch_end = 0
@@ -225,6 +227,9 @@ pub inline fn apply<T>(combine: fn(T, T) -> T, older: T, newer: T) -> T { combin
 // Returns the index of the slot that's this many places after the oldest. It wraps by subtracting,
 // since a division would take longer than the rest of a step.
 inline fn Stacks.index_of(self, offset: Int) -> Int {
+  proved require 0 <= offset <= @slots.size
+  claim 0 <= result < @slots.size and result == (@oldest + offset) % @slots.size
+
   index = @oldest + offset
   if index < @slots.size { index } else { index - @slots.size }
 }
