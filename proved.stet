@@ -1,7 +1,68 @@
-// This file is only here for its claims. Allocation depends on the values and the operation, so it
-// can't be ruled out for every Window. These are about the stacks inside one, with an operation
-// that doesn't allocate.
+// This file is only here for its claims, which each need a particular operation.
 import ./stacks { Stacks }
+import ./steady { Window, Capacity, Empty, Full }
+
+// A claim can't name an operation that it's given, so steady.stet only counts the calls of a
+// helper. Here the operation has a name, and each call of it counts, however it's reached. A window
+// can't look inside a value, so it makes the same calls of any other operation.
+//
+// No other window holds this type, so `operation` is the only function that one of these can store.
+pub data Sample { level: Int }
+
+fn operation(older: Sample, newer: Sample) -> Sample {
+  Sample { level: max(older.level, newer.level) }
+}
+
+pub fn new_window(capacity: Capacity, empty_total: Sample) -> Window<Sample> {
+  claim operation never called
+  claim never panics
+
+  Window.new(capacity, empty_total, operation)
+}
+
+pub fn push_sample(edit window: Window<Sample>, value: Sample) fails Full {
+  claim operation.calls.size <= 3
+  claim if fails { operation never called }
+  claim never panics
+  claim terminates
+
+  window.push(value)
+}
+
+pub fn pop_sample(edit window: Window<Sample>) fails Empty {
+  claim operation.calls.size <= 1
+  claim if fails { operation never called }
+  claim never panics
+  claim terminates
+
+  window.pop()
+}
+
+pub fn slide_sample(edit window: Window<Sample>, value: Sample) {
+  claim operation.calls.size <= 4
+  claim never panics
+  claim terminates
+
+  window.slide(value)
+}
+
+pub fn total_of_samples(window: Window<Sample>) -> Sample {
+  claim operation.calls.size <= 1
+  claim never panics
+  claim terminates
+
+  window.total()
+}
+
+pub fn fullness(window: Window<Sample>) -> (Size, Size, Bool, Bool) {
+  claim operation never called
+  claim never panics
+
+  (window.size(), window.capacity(), window.is_empty(), window.is_full())
+}
+
+// Allocation depends on the values and the operation, so it can't be ruled out for every Window.
+// These are about the stacks inside one, with an operation that doesn't allocate.
 
 pub fn push_maximum(edit stacks: Stacks<Int>, value: Int) {
   require stacks.size < stacks.slots.size
