@@ -23,7 +23,7 @@ fn main() {
 | `Window<T>.new(capacity, empty_total, combine)` | Makes an empty window, with a ring of `capacity` slots. It writes them all now, so that no later call waits for a fresh page. | 0 |
 | `push(value)` | Adds the newest value, or fails with `Full`. | At most 3 |
 | `pop()` | Drops the oldest value, or fails with `Empty`. | At most 1 |
-| `slide(value)` | Pushes, after a pop if the window is full. | At most 4 |
+| `slide(value)` | Pushes, after a pop if the window is full. | At most 3 |
 | `total()` | Returns the values combined from oldest to newest. | At most 1 |
 | `size()`, `capacity()`, `is_empty()`, `is_full()` | Say how full the window is. | 0 |
 

@@ -39,7 +39,7 @@ pub fn pop_sample(edit window: Window<Sample>) fails Empty {
 }
 
 pub fn slide_sample(edit window: Window<Sample>, value: Sample) {
-  claim operation.calls.size <= 4
+  claim operation.calls.size <= 3
   claim never panics
   claim terminates
 

@@ -70,6 +70,9 @@ pub spec fn Stacks.is_balanced(self) -> Bool {
   unready = @offset_of(@cursor)
   short = @offset_of(@middle)
   is_on_time = @front_end < @slots.size and front <= @size and unready + (@size - front) < front
+
+  // Only a pop uses slack up, so a full ring has some, and the pop in a slide takes no step.
+  has_slack = @slack > 0 or (@slack == 0 and @size < @slots.size)
   is_clear_ahead = @stage is :reversing
     and @size == @slots.size
     and front < @size
@@ -78,7 +81,7 @@ pub spec fn Stacks.is_balanced(self) -> Bool {
     :front_only => @slack == @size
     :waiting => 0 < @slack < @size and (@size - @slack) % 2 == 0
     :reversing =>
-      is_on_time and @middle < @slots.size and 0 < unready - short == short - @slack and @slack >= 0
+      is_on_time and @middle < @slots.size and 0 < unready - short == short - @slack and has_slack
     :joining => is_on_time and unready > 0
   }
 }

@@ -40,7 +40,7 @@ fn Checked.slide(edit self) {
   @contents.end += 1
   @contents.first = max(@contents.first, @contents.end - @stacks.slots.size)
   @stacks.slide(value, (older, newer) => join_runs(older, newer, @contents, edit calls))
-  expect calls <= 4
+  expect calls <= 3
   @check_total()
 }
 

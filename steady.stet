@@ -71,7 +71,7 @@ pub inline fn Window.pop(edit self) fails Empty {
 pub inline fn Window.slide(edit self, take value: T) {
   claim @size() == min(old @size() + 1, @capacity())
   claim @capacity() == old @capacity()
-  claim apply.calls.size <= 4
+  claim apply.calls.size <= 3
 
   @stacks.slide(value, @combine)
 }
