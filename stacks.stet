@@ -24,6 +24,8 @@
 
 must only panic explicitly
 
+import ./totals { covers }
+
 type Stage =
   | front_only  // Every slot is ready, and the back is empty.
   | waiting     // The whole front is ready, and the back is shorter than it.
@@ -82,8 +84,28 @@ pub spec fn Stacks.is_balanced(self) -> Bool {
     :waiting => 0 < @slack < @size and (@size - @slack) % 2 == 0
     :reversing =>
       is_on_time and @middle < @slots.size and 0 < unready - short == short - @slack and has_slack
-    :joining => is_on_time and unready > 0
+    :joining => is_on_time and @middle < @slots.size and 0 < unready <= short < front
   }
+}
+
+// Whether balanced stacks stand for these values, oldest first. This is the table at the top of the
+// file, and the comments on the three totals, with each part's end counted from the oldest slot.
+pub spec fn Stacks.holds(self, values: [T], combine: fn(T, T) -> T) -> Bool {
+  has_cursor = @stage is :reversing | :joining
+  front = if has_cursor { @offset_of_end(@front_end) } else { (@size + @slack) / 2 }
+  short = if has_cursor { @offset_of(@middle) } else { front }
+  unready = if has_cursor { @offset_of(@cursor) } else { 0 }
+  are_slots_right = every index in 0..@slots.size {
+    at = @offset_of(index)
+    end = if unready <= at < front { front } else if at < short { short } else { at + 1 }
+    at >= @size or covers(@slots[index], values, at, end, combine)
+  }
+
+  values.size == @size
+    and are_slots_right
+    and (@stage is :front_only or covers(@rest_total, values, short, @size, combine))
+    and (not has_cursor or front == @size or covers(@back_total, values, front, @size, combine))
+    and (not has_cursor or covers(@reversed_total, values, max(short, unready), front, combine))
 }
 
 // The methods are all inline, so that a caller's loop can keep the fields in registers.

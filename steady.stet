@@ -6,11 +6,16 @@ pub module
 must only panic explicitly
 
 import ./stacks { Stacks, apply }
+import ./totals { is_total_of, pop_keeps_totals, push_keeps_totals }
 
 pub type Capacity = Size where it >= 1
 
 pub type Window<T: Owned + Copy> { stacks: Stacks<T>, empty_total: T, combine: fn(T, T) -> T }
   claim @stacks.is_balanced()
+
+// Whether these are the values in the window, oldest first. The ring doesn't keep them, so the
+// claims below say what a call does to any list that the window holds.
+pub spec fn Window.holds(self, values: [T]) -> Bool { @stacks.holds(values, @combine) }
 
 pub data Full {}
 pub data Empty {}
@@ -34,6 +39,7 @@ pub inline fn Window.new(
   take combine: fn(T, T) -> T,
 ) -> Window<T> {
   claim result.size() == 0 and result.capacity() == capacity
+  claim result.holds([])
 
   Window { stacks: Stacks.new(capacity, empty_total), empty_total, combine }
 }
@@ -51,6 +57,11 @@ pub inline fn Window.push(edit self, take value: T) fails Full {
   claim if fails { identical(self, old self) } else { @size() == old @size() + 1 }
   claim @capacity() == old @capacity()
   claim apply.calls.size <= 3
+  claim every values: List<T> {
+    if succeeds and (old self).holds(values) { @holds(values + [value]) }
+  } by {
+    push_keeps_totals(values, value, @combine)
+  }
 
   if @is_full() { fail Full {} }
   @stacks.push(value, @combine)
@@ -62,6 +73,11 @@ pub inline fn Window.pop(edit self) fails Empty {
   claim if fails { identical(self, old self) } else { @size() == old @size() - 1 }
   claim @capacity() == old @capacity()
   claim apply.calls.size <= 1
+  claim every values: List<T> {
+    if succeeds and (old self).holds(values) { @holds(values[1..]) }
+  } by {
+    pop_keeps_totals(values, @combine)
+  }
 
   if @is_empty() { fail Empty {} }
   @stacks.pop(@combine)
@@ -79,6 +95,10 @@ pub inline fn Window.slide(edit self, take value: T) {
 // Returns the window's values combined from oldest to newest.
 pub inline fn Window.total(self) -> T {
   claim apply.calls.size <= 1
+  claim if @size() == 0 { identical(result, @empty_total) }
+  claim every values: List<T> {
+    if @holds(values) and values.size > 0 { is_total_of(result, values, @combine) }
+  }
 
   @stacks.total(@empty_total, @combine)
 }

@@ -69,3 +69,60 @@ proof fn any_cut_will_do<T>(values: [T], cut: Int, combine: fn(T, T) -> T) {
 
   if cut < values.size - 1 { any_cut_will_do(values[..values.size - 1], cut, combine) }
 }
+
+// Whether this is a total of the values from start up to, but not including, end.
+pub spec fn covers<T>(total: T, values: [T], start: Int, end: Int, combine: fn(T, T) -> T) -> Bool {
+  opaque
+
+  0 <= start < end <= values.size and is_total_of(total, values[start..end], combine)
+}
+
+// Every call of the operation joins two neighboring runs, and the prover applies this to each.
+pub proof fn neighbors_join<T>(
+  older: T,
+  newer: T,
+  values: [T],
+  start: Int,
+  cut: Int,
+  end: Int,
+  combine: fn(T, T) -> T,
+) {
+  about covers(older, values, start, cut, combine),
+    covers(newer, values, cut, end, combine),
+    combine(older, newer)
+
+  require covers(older, values, start, cut, combine), covers(newer, values, cut, end, combine)
+
+  claim covers(combine(older, newer), values, start, end, combine)
+
+  prove identical(values[start..end][..cut - start], values[start..cut])
+  prove identical(values[start..end][cut - start..], values[cut..end])
+}
+
+// A new value is its own total, and leaves the others as they were.
+pub proof fn push_keeps_totals<T>(values: [T], value: T, combine: fn(T, T) -> T) {
+  spec longer = values + [value]
+
+  claim covers(value, longer, values.size, values.size + 1, combine)
+  claim every total: T {
+    every start: Int {
+      every end: Int {
+        if covers(total, values, start, end, combine) { covers(total, longer, start, end, combine) }
+      }
+    }
+  }
+}
+
+// When the oldest value leaves, each total that didn't cover it moves up one place.
+pub proof fn pop_keeps_totals<T>(values: [T], combine: fn(T, T) -> T) {
+  require values.size > 0
+  claim every total: T {
+    every start: Int {
+      every end: Int {
+        if start > 0 and covers(total, values, start, end, combine) {
+          covers(total, values[1..], start - 1, end - 1, combine)
+        }
+      }
+    }
+  }
+}
