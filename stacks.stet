@@ -26,7 +26,7 @@ must only panic explicitly
 
 import ./totals { covers }
 
-type Stage =
+pub type Stage =
   | front_only  // Every slot is ready, and the back is empty.
   | waiting     // The whole front is ready, and the back is shorter than it.
   | reversing   // The cursor is going through the raw slots.
@@ -35,7 +35,7 @@ type Stage =
 pub type Stacks<T: Owned + Copy> {
   pub readonly slots: List<T>,
   pub readonly size: Size = 0,
-  stage: Stage = :front_only,
+  pub readonly stage: Stage = :front_only,
 
   // These are indexes in slots. The last three are only used while the cursor is on its way.
   oldest: Size = 0,

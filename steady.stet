@@ -88,6 +88,19 @@ pub inline fn Window.slide(edit self, take value: T) {
   claim @size() == min(old @size() + 1, @capacity())
   claim @capacity() == old @capacity()
   claim apply.calls.size <= 3
+  claim every values: List<T> {
+    kept = if values.size == @capacity() { values[1..] } else { values }
+    if (old self).holds(values) { @holds(kept + [value]) }
+  } by {
+    // A pop and a push together have too many paths to search all at once.
+    cases old @stacks.stage, @stacks.stage
+    if values.size == @capacity() {
+      pop_keeps_totals(values, @combine)
+      push_keeps_totals(values[1..], value, @combine)
+    } else {
+      push_keeps_totals(values, value, @combine)
+    }
+  }
 
   @stacks.slide(value, @combine)
 }
