@@ -1,6 +1,52 @@
-// This file is only here for its claims, which each need a particular operation.
+// This file is only here for its claims, which need several calls or a particular operation.
 import ./stacks { Stacks }
 import ./steady { Window, Capacity, Empty, Full }
+import ./totals { in_order, is_associative, is_total_of, total_is_in_order }
+
+pub type Call = push(Int) | pop | slide(Int)
+
+// What a plain list holds after these calls.
+spec fn plain_window(capacity: Capacity, calls: [Call]) -> [Int] {
+  claim result.size <= capacity
+
+  last = calls.last() else return []
+  values = plain_window(capacity, calls[..calls.size - 1])
+  match last {
+    :push(value) => if values.size < capacity { values + [value] } else { values }
+    :pop => if values.size > 0 { values[1..] } else { values }
+    :slide(value) => if values.size < capacity { values + [value] } else { values[1..] + [value] }
+  }
+}
+
+// The package's main promise, for any calls and any operation. Unlike the claims on each call,
+// these don't mention `holds`, so no mistake in that can hide a wrong total.
+pub fn total_after(
+  capacity: Capacity,
+  empty_total: Int,
+  take combine: fn(Int, Int) -> Int,
+  calls: [Call],
+) -> Int {
+  spec values = plain_window(capacity, calls)
+
+  claim if values.size == 0 { result == empty_total } else { is_total_of(result, values, combine) }
+  claim if values.size > 0 and is_associative(combine) { result == in_order(values, combine) } by {
+    total_is_in_order(result, values, combine)
+  }
+
+  var window = Window<Int>.new(capacity, empty_total, combine)
+  for done, call in calls {
+    invariant window.holds(plain_window(capacity, calls[..done]))
+    invariant window.capacity() == capacity
+
+    match call {
+      :push(value) => window.push(value) catch _ {}
+      :pop => window.pop() catch _ {}
+      :slide(value) => window.slide(value)
+    }
+  }
+
+  window.total()
+}
 
 // A claim can't name an operation that it's given, so steady.stet only counts the calls of a
 // helper. Here the operation has a name, and each call of it counts, however it's reached. A window
