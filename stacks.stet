@@ -24,7 +24,7 @@
 
 must only panic explicitly
 
-import ./totals { covers }
+import ./totals { covers, pop_keeps_totals, push_keeps_totals }
 
 pub type Stage =
   | front_only  // Every slot is ready, and the back is empty.
@@ -88,23 +88,25 @@ pub spec fn Stacks.is_balanced(self) -> Bool {
   }
 }
 
-// Whether balanced stacks stand for these values, oldest first. This is the table at the top of the
-// file, and the comments on the three totals, with each part's end counted from the oldest slot.
-pub spec fn Stacks.holds(self, values: [T], combine: fn(T, T) -> T) -> Bool {
+// Whether balanced stacks stand for the values from `first` on, as far as their size. This is the
+// table at the top of the file, and the comments on the three totals, by position in `values`.
+pub spec fn Stacks.holds(self, values: [T], first: Int, combine: fn(T, T) -> T) -> Bool {
   has_cursor = @stage is :reversing | :joining
-  front = if has_cursor { @offset_of_end(@front_end) } else { (@size + @slack) / 2 }
-  short = if has_cursor { @offset_of(@middle) } else { front }
-  unready = if has_cursor { @offset_of(@cursor) } else { 0 }
+  front = first + if has_cursor { @offset_of_end(@front_end) } else { (@size + @slack) / 2 }
+  short = if has_cursor { first + @offset_of(@middle) } else { front }
+  unready = if has_cursor { first + @offset_of(@cursor) } else { first }
+  back_end = first + @size
   are_slots_right = every index in 0..@slots.size {
-    at = @offset_of(index)
+    at = first + @offset_of(index)
     end = if unready <= at < front { front } else if at < short { short } else { at + 1 }
-    at >= @size or covers(@slots[index], values, at, end, combine)
+    at >= back_end or covers(@slots[index], values, at, end, combine)
   }
 
-  values.size == @size
-    and are_slots_right
-    and (@stage is :front_only or covers(@rest_total, values, short, @size, combine))
-    and (not has_cursor or front == @size or covers(@back_total, values, front, @size, combine))
+  are_slots_right
+    and (@stage is :front_only or covers(@rest_total, values, short, back_end, combine))
+    and (not has_cursor
+      or front == back_end
+      or covers(@back_total, values, front, back_end, combine))
     and (not has_cursor or covers(@reversed_total, values, max(short, unready), front, combine))
 }
 
@@ -266,4 +268,26 @@ spec fn Stacks.offset_of(self, index: Int) -> Int {
 // Returns how many slots come before this end. If it's at the oldest slot, that's all of them.
 inline fn Stacks.offset_of_end(self, end: Size) -> Int {
   if end > @oldest { end - @oldest } else { end + @slots.size - @oldest }
+}
+
+// The stacks still hold their values when one more is listed after them.
+pub proof fn add_value<T: Owned + Copy>(
+  stacks: Stacks<T>,
+  values: [T],
+  value: T,
+  combine: fn(T, T) -> T,
+) {
+  require stacks.holds(values, 0, combine)
+  claim stacks.holds(values + [value], 0, combine)
+  claim covers(value, values + [value], values.size, values.size + 1, combine)
+
+  push_keeps_totals(values, value, combine)
+}
+
+// They still hold them when one that has left is taken off the list.
+pub proof fn drop_value<T: Owned + Copy>(stacks: Stacks<T>, values: [T], combine: fn(T, T) -> T) {
+  require stacks.is_balanced(), values.size > 0, stacks.holds(values, 1, combine)
+  claim stacks.holds(values[1..], 0, combine)
+
+  pop_keeps_totals(values, combine)
 }

@@ -5,8 +5,8 @@ pub module
 
 must only panic explicitly
 
-import ./stacks { Stacks, apply }
-import ./totals { is_total_of, pop_keeps_totals, push_keeps_totals }
+import ./stacks { Stacks, add_value, apply, drop_value }
+import ./totals { is_total_of }
 
 pub type Capacity = Size where it >= 1
 
@@ -15,7 +15,9 @@ pub type Window<T: Owned + Copy> { stacks: Stacks<T>, empty_total: T, combine: f
 
 // Whether these are the values in the window, oldest first. The ring doesn't keep them, so the
 // claims below say what a call does to any list that the window holds.
-pub spec fn Window.holds(self, values: [T]) -> Bool { @stacks.holds(values, @combine) }
+pub spec fn Window.holds(self, values: [T]) -> Bool {
+  values.size == @stacks.size and @stacks.holds(values, 0, @combine)
+}
 
 pub data Full {}
 pub data Empty {}
@@ -60,7 +62,7 @@ pub inline fn Window.push(edit self, take value: T) fails Full {
   claim every values: List<T> {
     if succeeds and (old self).holds(values) { @holds(values + [value]) }
   } by {
-    push_keeps_totals(values, value, @combine)
+    add_value(old @stacks, values, value, @combine)
   }
 
   if @is_full() { fail Full {} }
@@ -76,7 +78,7 @@ pub inline fn Window.pop(edit self) fails Empty {
   claim every values: List<T> {
     if succeeds and (old self).holds(values) { @holds(values[1..]) }
   } by {
-    pop_keeps_totals(values, @combine)
+    drop_value(@stacks, values, @combine)
   }
 
   if @is_empty() { fail Empty {} }
@@ -92,13 +94,14 @@ pub inline fn Window.slide(edit self, take value: T) {
     kept = if values.size == @capacity() { values[1..] } else { values }
     if (old self).holds(values) { @holds(kept + [value]) }
   } by {
-    // A pop and a push together have too many paths to search all at once.
-    cases old @stacks.stage, @stacks.stage
+    add_value(old @stacks, values, value, @combine)
     if values.size == @capacity() {
-      pop_keeps_totals(values, @combine)
-      push_keeps_totals(values[1..], value, @combine)
+      // A pop and a push together have many paths, so this takes one stage at a time.
+      prove @stacks.holds(values + [value], 1, @combine) by { cases old @stacks.stage }
+      drop_value(@stacks, values + [value], @combine)
+      prove identical((values + [value])[1..], values[1..] + [value])
     } else {
-      push_keeps_totals(values, value, @combine)
+      prove @stacks.holds(values + [value], 0, @combine)
     }
   }
 
