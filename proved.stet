@@ -36,7 +36,6 @@ pub fn total_after(
   var window = Window<Int>.new(capacity, empty_total, combine)
   for done, call in calls {
     invariant window.holds(plain_window(capacity, calls[..done]))
-    invariant window.capacity() == capacity
 
     match call {
       :push(value) => window.push(value) catch _ {}

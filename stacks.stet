@@ -24,7 +24,7 @@
 
 must only panic explicitly
 
-import ./totals { covers, pop_keeps_totals, push_keeps_totals }
+import ./totals { covers }
 
 pub type Stage =
   | front_only  // Every slot is ready, and the back is empty.
@@ -280,14 +280,10 @@ pub proof fn add_value<T: Owned + Copy>(
   require stacks.holds(values, 0, combine)
   claim stacks.holds(values + [value], 0, combine)
   claim covers(value, values + [value], values.size, values.size + 1, combine)
-
-  push_keeps_totals(values, value, combine)
 }
 
 // They still hold them when one that has left is taken off the list.
 pub proof fn drop_value<T: Owned + Copy>(stacks: Stacks<T>, values: [T], combine: fn(T, T) -> T) {
   require stacks.is_balanced(), values.size > 0, stacks.holds(values, 1, combine)
   claim stacks.holds(values[1..], 0, combine)
-
-  pop_keeps_totals(values, combine)
 }

@@ -98,8 +98,9 @@ pub inline fn Window.slide(edit self, take value: T) {
     if values.size == @capacity() {
       // A pop and a push together have many paths, so this takes one stage at a time.
       prove @stacks.holds(values + [value], 1, @combine) by { cases old @stacks.stage }
+
+      // The value that left comes off the list.
       drop_value(@stacks, values + [value], @combine)
-      prove identical((values + [value])[1..], values[1..] + [value])
     } else {
       prove @stacks.holds(values + [value], 0, @combine)
     }

@@ -94,35 +94,4 @@ pub proof fn neighbors_join<T>(
   require covers(older, values, start, cut, combine), covers(newer, values, cut, end, combine)
 
   claim covers(combine(older, newer), values, start, end, combine)
-
-  prove identical(values[start..end][..cut - start], values[start..cut])
-  prove identical(values[start..end][cut - start..], values[cut..end])
-}
-
-// A new value is its own total, and leaves the others as they were.
-pub proof fn push_keeps_totals<T>(values: [T], value: T, combine: fn(T, T) -> T) {
-  spec longer = values + [value]
-
-  claim covers(value, longer, values.size, values.size + 1, combine)
-  claim every total: T {
-    every start: Int {
-      every end: Int {
-        if covers(total, values, start, end, combine) { covers(total, longer, start, end, combine) }
-      }
-    }
-  }
-}
-
-// When the oldest value leaves, each total that didn't cover it moves up one place.
-pub proof fn pop_keeps_totals<T>(values: [T], combine: fn(T, T) -> T) {
-  require values.size > 0
-  claim every total: T {
-    every start: Int {
-      every end: Int {
-        if start > 0 and covers(total, values, start, end, combine) {
-          covers(total, values[1..], start - 1, end - 1, combine)
-        }
-      }
-    }
-  }
 }
