@@ -58,6 +58,9 @@ fn operation(older: Sample, newer: Sample) -> Sample {
   Sample { level: max(older.level, newer.level) }
 }
 
+// If nothing could meet is_associative, the claim on total_after that needs it would say nothing.
+pub proof fn some_operation_is_associative() { claim is_associative(operation) }
+
 pub fn new_window(capacity: Capacity, empty_total: Sample) -> Window<Sample> {
   claim operation never called
   claim never panics
@@ -100,6 +103,12 @@ pub fn total_of_samples(window: Window<Sample>) -> Sample {
 }
 
 pub fn fullness(window: Window<Sample>) -> (Size, Size, Bool, Bool) {
+  claim every values: List<Sample> {
+    if window.holds(values) {
+      result == (values.size, result.1, values.size == 0, values.size == result.1)
+    }
+  }
+
   claim operation never called
   claim never panics
 
