@@ -66,19 +66,35 @@ bench/load.stet times five control loops of 100 million calls, each of which rea
 Most of a rotation's time is your operation, which a slide and a total call four times between them. To move a full window along, `slide` is quicker than a pop and a push. A window of under about 16 values starts a reversal every few calls, and a slide can then take up to about three times as long.
 
 ## What's proved
-These hold for every capacity. The proofs are checked for windows of Ints.
-- A push is refused exactly when the window is full, and a pop exactly when it's empty. A refusal changes nothing.
-- Otherwise a push adds one to the size and a pop takes one away. A slide adds one unless the window is full. The capacity never changes.
-- The limits in the table hold for `push`, `pop`, `slide` and `total`. The proof counts the calls of the one helper that applies your operation. That no call goes around the helper is only tested.
-- No index is ever outside the ring.
+These hold for every capacity and every sequence of calls.
+- The total is the window's values combined from oldest to newest, each once, with the parentheses placed somewhere. So no value that has left is part of it, and nor is `empty_total`, which is just what an empty window returns. This asks nothing of the operation, so it holds for rotations too.
+- If the operation is associative, the total is exactly what you'd get by combining the values one at a time.
+- The window's values are the ones that a plain list would hold after the same pushes, pops and slides, and `size`, `is_empty` and `is_full` agree with that list. The capacity never changes.
+- A push is refused exactly when the window is full, and a pop exactly when it's empty. A refusal changes nothing, and doesn't call the operation.
+- The limits in the table hold. The proof counts the calls of the operation itself, from wherever they're made.
+- No index is ever outside the ring, and no call panics unless your operation does. None of that is left to a check at run time. A push, a pop, a slide or a query always ends, if your operation does.
 
-The compiler also checks that the gimbal's loop never allocates or frees memory, and nor does a push, a pop, a slide or a query of the stacks with `max` on Ints.
+The claims about one call are in steady.stet, and those about several calls or a particular operation are in proved.stet. totals.stet defines a total.
+
+### Where the proofs stop
+- A proof is checked for particular types. The total is proved for Ints with any operation, and each call's effect on the contents also for the rotations and the other types that this project uses it with. The limits on calls, and that calls end and don't panic, are proved for one type and one operation. A window can't look inside a value, so it does the same with yours, but that step is an argument and not a proof.
+- Nothing checks that your operation is associative. What's proved of the total assumes that the operation returns.
+- How far rounding can move a total isn't proved, and nor is anything about time.
+- `new` can run out of memory. If your code doesn't show that the capacity is at least 1, that's checked at run time.
+
+If a proof of your own relies on a call's claims, Stet proves them again for your type. For `slide`, that takes some seconds the first time.
+
+### Allocation
+The compiler checks that the gimbal's loop never allocates or frees memory, and nor does a loop in test/full_size.stet that pushes, slides, pops and queries a window. It checks the same of the stacks with `max` on Ints. To have it checked for your values and operation, write `claim never allocates` on your own loop.
 
 ## What's only tested
-That the total equals the values combined from oldest to newest is tested, and isn't proved. The tests cover:
+- Rotations are right to within 10⁻¹² radians. The tests compare the gimbal's first 2,200 totals with composing the readings in order, and all five million with its true turn.
+- On Linux, a new window of zeros takes no page faults as it fills.
+
+Time itself is only measured, by bench/. Pushes, pops, slides and queries have no loops or recursion.
+
+Tests also try what's proved, on other types and in built programs:
 - generated calls, and long runs of slides, against a plain list of texts;
 - a push, a pop and a slide from every layout that a ring of up to 20 slots can reach, and long runs on larger rings, where every call of the operation is counted, and has to join neighbors that are still in the window;
 - every total of a window of three million values, as it fills, slides and drains;
-- the gimbal's first 2,200 totals against composing the readings in order, and all five million against its true turn, to within 10⁻¹² radians.
-
-Time itself is only measured, by bench/. Pushes, pops, slides and queries have no loops or recursion. On Linux, a script tests that a new window of zeros takes no page faults as it fills.
+- from a project that imports the package, the calls that its operation really gets, and that it can say `must not panic`.
