@@ -1,33 +1,21 @@
-// The system hands out zeroed memory only as it's first written, which takes far longer than a
-// step. So a window that's made from zeros has to have written its ring before its first reading.
+// The system hands out memory only as it's first written, which takes far longer than a step. So a
+// window has to have written its whole ring before its first reading, whatever its empty total is.
+// The hard ones are zeros, and values that only use a part of their slot.
 import io
 import steady { Window }
 
 data PageFaults { count: Int }
 
-fn larger(older: Int, newer: Int) -> Int { max(older, newer) }
-
-// How many times the system has had to give this process a page. Only Linux keeps this file.
-fn page_faults() -> Int {
-  stat = io.read_text("/proc/self/stat")
-  after_name = stat.cut_last(')').1 else panic("the line has the program's name")
-  after_name.words().get(7)?.to_int() else panic("the eighth field after the name is a count")
-}
-
-fn faults_while_filling(capacity: Int) -> Int {
-  var window = Window<Int>.new(capacity, 0, larger)
-
-  // The first count may take pages of its own.
-  _ = page_faults()
-  before = page_faults()
-  for reading in 0..capacity { window.slide(reading) }
-  count = page_faults() - before
-  if window.total() != capacity - 1 { panic("the last reading is the highest") }
-  count
-}
-
-// A spectrum spans four pages, but `none` is only a tag on one of them.
+// A spectrum spans four pages, and a case without one only needs a tag.
 type Spectrum = [F64; 2048]
+type Reading = missing | spectrum(Spectrum)
+data Stamped { at: Int, spectrum: Spectrum? }
+type Labeled = blank | labeled(Text, Spectrum)
+
+fn spectrum(level: Int) -> Spectrum { [F64(level); 2048] }
+
+fn larger(older: Int, newer: Int) -> Int { max(older, newer) }
+fn latest<T: Copy>(_older: T, newer: T) -> T { newer }
 
 fn peaks(older: Spectrum?, newer: Spectrum?) -> Spectrum? {
   var highest = older else return newer
@@ -36,14 +24,52 @@ fn peaks(older: Spectrum?, newer: Spectrum?) -> Spectrum? {
   highest
 }
 
-fn faults_while_filling_with_spectra(capacity: Int) -> Int {
-  var window = Window<Spectrum?>.new(capacity, none, peaks)
+fn fuller(older: Reading, newer: Reading) -> Reading {
+  :spectrum(levels) = newer else return older
+  :spectrum(levels)
+}
+
+fn stamped_peaks(older: Stamped, newer: Stamped) -> Stamped {
+  Stamped { at: max(older.at, newer.at), spectrum: peaks(older.spectrum, newer.spectrum) }
+}
+
+// How many times the system has had to give this process a page. Only Linux keeps this file.
+fn page_faults() -> Int {
+  stat = io.read_text("/proc/self/stat")
+  after_name = stat.cut_last(')').1 else panic("the line has the program's name")
+  after_name.words().get(7)?.to_int() else panic("the eighth field after the name is a count")
+}
+
+// The window is made by a closure, so that the optimizer sees its empty total as a constant.
+fn faults_while_filling<T: Owned + Copy + Equal>(
+  capacity: Int,
+  new_window: fn(Int) -> Window<T>,
+  reading: fn(Int) -> T,
+) -> Int {
+  var window = new_window(capacity)
+
+  // The first count may take pages of its own.
   _ = page_faults()
   before = page_faults()
-  for reading in 0..capacity { window.slide([F64(reading); 2048]) }
+  for number in 0..capacity { window.slide(reading(number)) }
   count = page_faults() - before
-  if window.total() != [F64(capacity - 1); 2048] { panic("the last reading is the highest") }
+  if window.total() != reading(capacity - 1) { panic("the total is the last reading") }
   count
+}
+
+// Prints the faults that a window of each capacity takes, and returns their sum.
+fn report<T: Owned + Copy + Equal>(
+  name: Str,
+  capacities: [Int],
+  new_window: fn(Int) -> Window<T>,
+  reading: fn(Int) -> T,
+) -> Int {
+  // Code and the stack take page faults too, when they're first used, and those aren't the ring's.
+  _ = faults_while_filling(capacities[0] / 5, new_window, reading)
+
+  counts = capacities.map(capacity => faults_while_filling(capacity, new_window, reading))
+  Console.print("{name}: {counts}")
+  counts.sum()
 }
 
 fn main() {
@@ -52,16 +78,31 @@ fn main() {
     return
   }
 
-  // Code takes page faults too, the first time that it runs, and those aren't the ring's.
-  _ = faults_while_filling(1000)
-  _ = faults_while_filling_with_spectra(20)
+  // The larger rings span ten huge pages or more, which is too many to come from earlier rings.
+  sizes = [100, 2000]
+  counts = [
+    report("an optional", sizes, n => Window.new(n, none, peaks), n => some(spectrum(n))),
+    report(
+      "a variant",
+      sizes,
+      n => Window.new(n, Reading.missing, fuller),
+      n => Reading.spectrum(spectrum(n)),
+    ),
+    report(
+      "a record",
+      sizes,
+      n => Window.new(n, Stamped { at: 0, spectrum: none }, stamped_peaks),
+      n => Stamped { at: n, spectrum: spectrum(n) },
+    ),
+    report(
+      "an owner of memory",
+      sizes,
+      n => Window.new(n, Labeled.blank, latest),
+      n => Labeled.labeled("", spectrum(n)),
+    ),
+    report("an array of zeros", sizes, n => Window.new(n, spectrum(0), latest), spectrum),
+    report("zero", [3_000_000, 10_000_000], n => Window.new(n, 0, larger), n => n),
+  ]
 
-  spectra = faults_while_filling_with_spectra(100)
-  if spectra > 0 { fail PageFaults { count: spectra } }
-
-  // Each ring spans ten huge pages or more.
-  for capacity in [3_000_000, 10_000_000] {
-    count = faults_while_filling(capacity)
-    if count > 0 { fail PageFaults { count } }
-  }
+  if counts.sum() > 0 { fail PageFaults { count: counts.sum() } }
 }
