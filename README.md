@@ -20,7 +20,7 @@ fn main() {
 
 | Call | What it does | Calls of your operation |
 |-|-|-|
-| `Window<T>.new(capacity, empty_total, combine)` | Makes an empty window, with a ring of `capacity` slots. It writes them all now, so that no later call waits for a fresh page. | 0 |
+| `Window<T>.new(capacity, empty_total, combine)` | Makes an empty window, with a ring of `capacity` slots. It writes them all now, so that no later call waits for a fresh page of the ring. | 0 |
 | `push(value)` | Adds the newest value, or fails with `Full`. | At most 3 |
 | `pop()` | Drops the oldest value, or fails with `Empty`. | At most 1 |
 | `slide(value)` | Pushes, after a pop if the window is full. | At most 3 |
@@ -89,7 +89,7 @@ The compiler checks that the gimbal's loop never allocates or frees memory, and 
 
 ## What's only tested
 - Rotations are right to within 10⁻¹² radians. The tests compare the gimbal's first 2,200 totals with composing the readings in order, and all five million with its true turn.
-- On Linux, a new window of zeros takes no page faults as it fills.
+- On Linux, a new ring takes no page faults as it fills, even if `empty_total` is zero or `none`.
 
 Time itself is only measured, by bench/. Pushes, pops, slides and queries have no loops or recursion.
 

@@ -117,8 +117,10 @@ pub inline fn Stacks.new(capacity: Size, filler: T) -> Stacks<T> {
   require capacity >= 1
   claim result.size == 0 and result.slots.size == capacity and result.is_balanced()
 
-  // List.filled would leave a ring of zeros unwritten, and a push would then wait for each page.
-  slots = List.filled_by(capacity, _ => filler)
+  // A push would have to wait for any page that isn't written now. Filling a list can skip zeros,
+  // and the bytes that a value such as none doesn't use, but closing a gap moves every byte.
+  var slots = List.filled(capacity + 1, filler)
+  _ = slots.remove(0)
   Stacks { slots, rest_total: filler, back_total: filler, reversed_total: filler }
 }
 

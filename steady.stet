@@ -31,7 +31,7 @@ Empty is Shown {
 }
 
 // Makes an empty window. It allocates the ring and writes all of it, so no later call waits for
-// the system to supply a page.
+// the system to supply a page of it.
 //
 // combine(older, newer) has to be associative. empty_total is what `total` returns for an empty
 // window. It's never combined with anything, so it needn't be an identity.
