@@ -1,8 +1,24 @@
-// The system hands out memory only as it's first written, which takes far longer than a step. So a
-// window has to have written its whole ring before its first reading, whatever its empty total is.
-// The hard ones are zeros, and values that only use a part of their slot.
+#!/bin/sh
+# The system hands out memory only as it's first written, which takes far longer than a step. So a
+# window has to have written its whole ring before its first reading, whatever its empty total is.
+# The hard ones are zeros, and values that only use a part of their slot.
+#
+# This is a project of its own, so that `stet prove` doesn't prove a slide again for each type here.
+set -e
+if [ ! -e /proc/self/stat ]; then
+  echo "this system doesn't report page faults" > "$SKIP_FILE"
+  exit 0
+fi
+
+package=$PWD
+project=$(mktemp -d)
+trap 'rm -rf "$project"' EXIT
+cd "$project"
+cp "$package/package.stet" .
+mkdir src
+cat > src/main.stet <<'STET'
 import io
-import steady { Window }
+import local/steady { Window }
 
 data PageFaults { count: Int }
 
@@ -73,11 +89,6 @@ fn report<T: Owned + Copy + Equal>(
 }
 
 fn main() {
-  if not io.exists("/proc/self/stat") {
-    io.save("{Env.get("SKIP_FILE") else return}", "this system doesn't report page faults")
-    return
-  }
-
   // The larger rings span ten huge pages or more, which is too many to come from earlier rings.
   sizes = [100, 2000]
   counts = [
@@ -106,3 +117,10 @@ fn main() {
 
   if counts.sum() > 0 { fail PageFaults { count: counts.sum() } }
 }
+STET
+stet add "$package" local/steady
+stet run src/main.stet
+
+# Only an optimized build leaves out the writes that it thinks nobody needs.
+stet build
+tmp/main
