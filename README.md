@@ -90,8 +90,7 @@ The compiler checks that the gimbal's loop never allocates or frees memory, and 
 ## What's only tested
 - Rotations are right to within 10⁻¹² radians. The tests compare the gimbal's first 2,200 totals with composing the readings in order, and all five million with its true turn.
 - On Linux, a new ring takes no page faults as it fills, even if `empty_total` is zero or `none`.
-
-Time itself is only measured, by bench/. Pushes, pops, slides and queries have no loops or recursion.
+- No call is slow. In a window of two million Ints, every push, pop and slide, with a query after it, takes under 100 µs in at least one of five runs. None of those calls has a loop or recursion. Finer times are only measured, by bench/.
 
 Tests also try what's proved, on other types and in built programs:
 - generated calls, and long runs of slides, against a plain list of texts;

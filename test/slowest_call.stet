@@ -1,0 +1,51 @@
+// The limits on calls of the operation would still hold if a call went through the whole ring
+// without combining anything. Only the clock can show that, so this times every call.
+import steady { Window }
+
+data SlowCalls { count: Int, first: Int }
+
+// A call takes well under a microsecond, and even copying half of this ring takes hundreds.
+const capacity = 2_000_000
+const limit = 100us
+
+// The system interrupts some calls in any run, but not the same ones in this many.
+const runs = 5
+
+fn larger(older: Int, newer: Int) -> Int { max(older, newer) }
+
+// Fills a window, slides it twice round the ring, does the same by pops and pushes, and drains it.
+// Returns the numbers of the calls that were slow, along with the query after them.
+fn slow_calls() -> Set<Int> {
+  var window = Window<Int>.new(capacity, 0, larger), slow = Set<Int>(), newest = 0
+  for call in 0..8 * capacity {
+    lap = call / capacity
+    is_pop = lap == 7 or (lap >= 3 and call % 2 == 0)
+
+    start = Clock.monotonic()
+    if is_pop {
+      window.pop()
+    } else if lap is 1..=2 {
+      window.slide(call)
+    } else {
+      window.push(call)
+    }
+
+    total = window.total()
+    if Clock.monotonic() - start > limit { slow.add(call) }
+
+    if not is_pop { newest = call }
+    if total != if window.is_empty() { 0 } else { newest } { panic("the newest is the highest") }
+  }
+
+  slow
+}
+
+fn main() {
+  var always_slow = slow_calls()
+  for _ in 1..runs {
+    if always_slow.size == 0 { return }
+    always_slow = always_slow.intersection(slow_calls())
+  }
+
+  if always_slow.keys().min() is some(first) { fail SlowCalls { count: always_slow.size, first } }
+}
