@@ -27,10 +27,11 @@ fn main() {
 | `total()` | Returns the values combined from oldest to newest. | At most 1 |
 | `size()`, `capacity()`, `is_empty()`, `is_full()` | Say how full the window is. | 0 |
 
-- `combine(older, newer)` is a named function, which may have some arguments filled in, as in `multiply(_, _, modulus)`. It's given the totals of neighboring runs in the window, so it mustn't overflow on any such run.
+- `combine(older, newer)` is a named function, which may have some arguments filled in, as in `multiply(_, _, modulus)`. It's given the totals of neighboring runs in the window, so it mustn't overflow on any such run. With i8s, a sum of -100, 100 and 100 panics on the last two, though the whole fits. A wider type avoids that, and so does `+%`.
 - `empty_total` is the total of an empty window. It's never combined with your values.
 - The ring holds partial totals in place of the values, so you can't read a value back, even by popping it.
 - Constant time and no allocation depend on your values too. A value that owns memory, such as a Text, works, but copying it allocates, and its memory is kept until it's overwritten.
+- If a total grows with the number of values in it, the ring's memory grows with the square of the capacity. Joining 20,000 texts of ten bytes takes about 660 MB.
 
 Inside are the two stacks of the classic queue, sharing the ring, and each push, pop or slide does a little of the reversal. The ring is all the memory that a window of plain values allocates. The top of stacks.stet explains how.
 
@@ -88,7 +89,7 @@ If a proof of your own relies on a call's claims, Stet proves them again for you
 The compiler checks that the gimbal's loop never allocates or frees memory, and nor does a loop in test/full_size.stet that pushes, slides, pops and queries a window. It checks the same of the stacks with `max` on Ints. To have it checked for your values and operation, write `claim never allocates` on your own loop.
 
 ## What's only tested
-- Rotations are right to within 10⁻¹² radians. The tests compare the gimbal's first 2,200 totals with composing the readings in order, and all five million with its true turn.
+- The gimbal's totals, of a thousand rotations in F64, are right to within 10⁻¹² radians. The tests compare its first 2,200 totals with composing the readings in order, and all five million with its true turn. A larger window rounds more.
 - On Linux, a new ring takes no page faults as it fills, even if `empty_total` is zero or `none`.
 - No call is slow. In a window of two million Ints, every push, pop and slide, with a query after it, takes under 100 µs in at least one of five runs. None of those calls has a loop or recursion. Finer times are only measured, by bench/.
 
