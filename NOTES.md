@@ -1,17 +1,21 @@
 # Notes
 
 ## Open questions
-- Should a pop return the value that leaves? SPEC.md calls this a queue, but asks for a single ring, and the front stack overwrites each value with a partial total. So a pop returns nothing. Returning the value would take twice the memory.
-- Is it all right that a sum can panic though the window's total fits? With i8s and `+`, pushing -100, 100 and 100 overflows on the last two, where adding from oldest to newest gives 100. Constant time needs the values regrouped, so the README tells the caller to use a wider type or `+%`. The alternative is a separate window for sums, which subtracts what leaves.
-- Do values that own memory have to be supported? They give right totals, but copying them allocates, and takes time: joining 20,000 texts of ten bytes takes about 660 MB. The alternative is to accept only plain values, which would refuse them at compile time.
+None.
 
 ## Rules that must always hold
 1. The total is what I'd get by combining the window's values from oldest to newest: exactly for an exact operation, and to within rounding for rotations.
-2. My operation only has to be associative. It needn't commute, or have an inverse or an identity.
-3. No push, pop or query calls my operation more than a few times, however large the window is.
-4. Pushing to a full window or popping an empty one is refused, and changes nothing. No other push or pop is refused.
-5. Nothing is allocated after setup, unless my values or my operation do it, and no call waits for a page of the ring.
+2. My operation has to be associative, and to work on any run of neighbors that the window holds. It needn't commute, or have an inverse or an identity.
+3. Every call after setup takes constant time, and calls my operation at most a few times, however large the window is and however far its clock jumps.
+4. A refusal changes nothing, not even the clock. A pop is refused only when the window is empty, and an advance never is. A window that counts refuses a push only when it's full, and a timed one only as late or full.
+5. Nothing is allocated after setup, unless my values or my operation do it, and no call waits for a page of the ring or of its times.
 6. A value that has left the window has no effect on the total, so errors don't build up however long my loop runs.
+7. A timed total covers exactly the accepted readings that haven't expired or been popped, from oldest to newest. I'm never given a stale one: while an expired reading is held, the answer is "behind".
 
 ## Other rules
-- A window's capacity is at least 1.
+- A window's capacity is at least 1, and so is a timed window's span.
+- Times and spans are 64-bit signed whole numbers, and any time works without overflow. The package never reads a real clock.
+- A timed window's clock is the greatest time given to a call that wasn't refused, and at first there's none. A reading has expired once the clock is a whole span or more past its time.
+- An advance drops all the held readings if they've all expired. Otherwise it drops the oldest four, or all that have expired if that's fewer.
+- A timed push advances, and then adds its reading. It's late if its time is before the last accepted reading's, even one that has left, or has already expired. Otherwise it's refused as full if every slot is taken and advancing would free none.
+- A timed pop drops the oldest held reading, expired or not, and no other.
