@@ -177,6 +177,16 @@ pub inline fn Stacks.pop(edit self, combine: fn(T, T) -> T) {
   }
 }
 
+// Drops every value at once. The slots keep what they held, which is never combined again.
+pub inline fn Stacks.clear(edit self) {
+  claim @is_balanced() and @size == 0 and @slots.size == old @slots.size
+
+  @stretch_end = 0
+  @stage = :front_only
+  @size = 0
+  @slack = 0
+}
+
 // Pushes, after a pop if the ring is full.
 pub inline fn Stacks.slide(edit self, take value: T, combine: fn(T, T) -> T) {
   proved require @is_balanced()

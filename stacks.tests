@@ -44,6 +44,12 @@ fn Checked.slide(edit self) {
   @check_total()
 }
 
+fn Checked.clear(edit self) {
+  @contents.first = @contents.end
+  @stacks.clear()
+  @check_total()
+}
+
 fn Checked.check_total(self) {
   expect @stacks.size == @contents.end - @contents.first
 
@@ -63,7 +69,7 @@ fn Stacks.layout(self) -> List<Int> {
   }
 }
 
-test "a push, a pop and a slide are right from every layout that a small ring can reach" {
+test "each call is right from every layout that a small ring can reach" {
   capacity = each(1..=20)
   var pending: List<Checked> = [Checked { stacks: Stacks.new(capacity, filler) }]
   var seen = Set<List<Int>>()
@@ -86,6 +92,12 @@ test "a push, a pop and a slide are right from every layout that a small ring ca
     var slid = state
     slid.slide()
     pending.push(slid)
+
+    // Different histories leave different leftovers in the same empty layout, so refill each.
+    var cleared = state
+    cleared.clear()
+    pending.push(cleared)
+    for _ in 0..min(capacity, 3) { cleared.push() }
   }
 
   // At the least, the window has had each size at each place in the ring.
