@@ -110,6 +110,14 @@ pub spec fn Stacks.holds(self, values: [T], first: Int, combine: fn(T, T) -> T) 
     and (not has_cursor or covers(@reversed_total, values, max(short, unready), front, combine))
 }
 
+// A push would have to wait for any page that isn't written now. Filling a list can skip zeros,
+// and the bytes that a value such as none doesn't use, but closing a gap moves every byte.
+pub inline fn written_list<T: Owned + Copy>(size: Size, filler: T) -> List<T> {
+  var list = List.filled(size + 1, filler)
+  _ = list.remove(0)
+  list
+}
+
 // The methods are all inline, so that a caller's loop can keep the fields in registers.
 
 // The filler only takes up the slots that aren't in use, and is never combined.
@@ -117,10 +125,7 @@ pub inline fn Stacks.new(capacity: Size, filler: T) -> Stacks<T> {
   require capacity >= 1
   claim result.size == 0 and result.slots.size == capacity and result.is_balanced()
 
-  // A push would have to wait for any page that isn't written now. Filling a list can skip zeros,
-  // and the bytes that a value such as none doesn't use, but closing a gap moves every byte.
-  var slots = List.filled(capacity + 1, filler)
-  _ = slots.remove(0)
+  slots = written_list(capacity, filler)
   Stacks { slots, rest_total: filler, back_total: filler, reversed_total: filler }
 }
 

@@ -5,8 +5,10 @@ pub module
 
 must only panic explicitly
 
-import ./stacks { Stacks, add_value, apply, drop_value }
+import ./stacks { Stacks, add_value, apply, drop_value, written_list }
 import ./totals { is_total_of }
+
+part timed
 
 pub type Capacity = Size where it >= 1
 
@@ -108,6 +110,9 @@ pub inline fn Window.slide(edit self, take value: T) {
 
   @stacks.slide(value, @combine)
 }
+
+// Drops every value at once, for a timed window whose readings have all expired.
+inline fn Window.clear(edit self) { @stacks.clear() }
 
 // Returns the window's values combined from oldest to newest.
 pub inline fn Window.total(self) -> T {

@@ -1,0 +1,123 @@
+// A window of the readings from the latest span of time. It's a Window, with a second ring beside
+// it for the readings' times.
+
+part of steady
+
+pub type Span = Int where it >= 1
+
+// This many is more than a push adds, so a window that only pushes still catches up.
+const drops_per_call = 4
+
+pub type TimedWindow<T: Owned + Copy> {
+  window: Window<T>,
+  span: Span,
+  clock: Int? = none,
+
+  // The held readings' times, which start at the index `oldest` and wrap round.
+  times: List<Int>,
+  oldest: Size = 0,
+
+  // The time of the last accepted reading, even if it has left. At first no time is before it.
+  last_time: Int = Int.min_value(),
+} where oldest < times.size, times.size == window.stacks.slots.size
+
+pub data Late {}
+pub data Behind {}
+
+Late is Shown {
+  fn text(self) -> LogLine { "the reading is late" }
+}
+
+Behind is Shown {
+  fn text(self) -> LogLine { "the window is behind" }
+}
+
+// Makes an empty window with no clock. The span is in the same unit as the times, and the other
+// arguments are as for Window.new.
+pub inline fn TimedWindow.new(
+  capacity: Capacity,
+  span: Span,
+  empty_total: T,
+  take combine: fn(T, T) -> T,
+) -> TimedWindow<T> {
+  window = Window.new(capacity, empty_total, combine)
+  TimedWindow { window, span, times: written_list(capacity, 0) }
+}
+
+pub fn TimedWindow.size(self) -> Size { @window.size() }
+pub fn TimedWindow.capacity(self) -> Size { @window.capacity() }
+pub fn TimedWindow.span(self) -> Span { @span }
+
+// The greatest time that was given to a call that wasn't refused.
+pub fn TimedWindow.clock(self) -> Int? { @clock }
+
+// The times of the oldest and the newest held reading, whether or not they've expired.
+pub fn TimedWindow.oldest_time(self) -> Int? {
+  if @size() > 0 { @times[@oldest] } else { none }
+}
+
+pub fn TimedWindow.newest_time(self) -> Int? {
+  if @size() > 0 { @last_time } else { none }
+}
+
+// Whether an expired reading is still held. More calls of `advance` put that right.
+pub fn TimedWindow.is_behind(self) -> Bool { @clock is some(now) and @holds_expired(now) }
+
+// Moves the clock on to this time, unless it's there already. If every held reading has expired,
+// they're all dropped, and otherwise up to four that have.
+pub inline fn TimedWindow.advance(edit self, time: Int) {
+  now = @clock_after(time)
+  @clock = now
+  if has_expired(@last_time, now, @span) {
+    @window.clear()
+    return
+  }
+
+  for _ in 0..drops_per_call {
+    if not @holds_expired(now) { return }
+    @pop() catch _ { panic("an expired reading is held") }
+  }
+}
+
+// Advances to the reading's time, and adds it as the newest. A refused push doesn't advance.
+pub inline fn TimedWindow.push(edit self, time: Int, take value: T) fails Late | Full {
+  now = @clock_after(time)
+  if time < @last_time or has_expired(time, now, @span) { fail Late {} }
+  if @window.is_full() and not @holds_expired(now) { fail Full {} }
+
+  @advance(time)
+  newest = @index_of(@size())
+  @window.push(value)
+  @times[newest] = time
+  @last_time = time
+}
+
+// Drops the oldest held reading, whether or not it has expired.
+pub inline fn TimedWindow.pop(edit self) fails Empty {
+  @window.pop()
+  @oldest = @index_of(1)
+}
+
+// Returns the readings that haven't expired or been popped, combined from oldest to newest.
+pub inline fn TimedWindow.total(self) -> T fails Behind {
+  if @is_behind() { fail Behind {} }
+  @window.total()
+}
+
+// Two times can be further apart than an Int can hold.
+inline fn has_expired(time: Int, now: Int, span: Span) -> Bool { i128(now) - time >= span }
+
+inline fn TimedWindow.clock_after(self, time: Int) -> Int { max(@clock else time, time) }
+
+// The times are in order, so if any has expired, the oldest has.
+inline fn TimedWindow.holds_expired(self, now: Int) -> Bool {
+  @size() > 0 and has_expired(@times[@oldest], now, @span)
+}
+
+// Returns the index of the time that's this many places after the oldest.
+inline fn TimedWindow.index_of(self, offset: Size) -> Size {
+  require offset <= @times.size
+
+  index = @oldest + offset
+  if index < @times.size { index } else { index - @times.size }
+}
