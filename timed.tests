@@ -1,3 +1,5 @@
+import random
+
 fn join_texts(older: Text, newer: Text) -> Text { older + newer }
 
 fn texts(capacity: Capacity, span: Span) -> TimedWindow<Text> {
@@ -85,3 +87,131 @@ test "the least and the greatest times and spans don't overflow" {
 }
 
 expect "{Late {}}" == "the reading is late" and "{Behind {}}" == "the window is behind"
+
+// The ticket's rules, on a plain list.
+data Model {
+  capacity: Int,
+  span: Int,
+  held: List<(Int, Text)> = [],
+  clock: Int? = none,
+  last_accepted: Int? = none,
+}
+
+fn Model.has_expired(self, time: Int) -> Bool {
+  @clock is some(clock) and i128(time) + @span <= clock
+}
+
+fn Model.expired(self) -> Int { @held.count(((time, _)) => @has_expired(time)) }
+
+fn Model.advance(edit self, time: Int) {
+  if not (@clock is some(clock) and clock > time) { @clock = time }
+  expired = @expired()
+  @held.remove_range(0, if expired == @held.size { expired } else { min(expired, 4) })
+}
+
+type Outcome = accepted | late | full
+
+fn Model.push(edit self, time: Int, value: Text) -> Outcome {
+  if (@last_accepted is some(last) and time < last) or @has_expired(time) { return :late }
+
+  var advanced = self
+  advanced.advance(time)
+  if advanced.held.size == @capacity { return :full }
+  self = advanced
+  @held.push((time, value))
+  @last_accepted = time
+  :accepted
+}
+
+// A window and its model. Each method makes a call of both, and compares them.
+data Pair { window: TimedWindow<Text>, model: Model, pushes: Int = 0 }
+
+fn Pair.new(capacity: Capacity, span: Span) -> Pair {
+  Pair { window: texts(capacity, span), model: Model { capacity, span } }
+}
+
+fn Pair.push(edit self, time: Int) {
+  @pushes += 1
+  value = "{@pushes},"
+  before = @window
+  outcome = @model.push(time, value)
+  match outcome {
+    :accepted => @window.push(time, value)
+    :late => expect @window.push(time, value) fails Late {}
+    :full => expect @window.push(time, value) fails Full {}
+  }
+
+  if outcome is not :accepted { expect @window == before }
+  @compare()
+}
+
+fn Pair.advance(edit self, time: Int) {
+  @model.advance(time)
+  @window.advance(time)
+  @compare()
+}
+
+fn Pair.pop(edit self) {
+  if @model.held.is_empty() {
+    before = @window
+    expect @window.pop() fails Empty {}
+    expect @window == before
+  } else {
+    _ = @model.held.remove(0)
+    @window.pop()
+  }
+
+  @compare()
+}
+
+fn Pair.compare(self) {
+  times = @model.held.map(((time, _)) => time)
+  expect @window.size() == times.size and @window.clock() == @model.clock
+  expect @window.oldest_time() == times.first() and @window.newest_time() == times.last()
+  expect @window.capacity() == @model.capacity and @window.span() == @model.span
+  expect @window.is_behind() == (@model.expired() > 0)
+  if @model.expired() > 0 {
+    expect @window.total() fails Behind {}
+  } else {
+    values = @model.held.map(((_, value)) => value)
+    expect @window.total() == if values.is_empty() { "-" } else { values.join("") }
+  }
+}
+
+type TimedStep = push(Int) | advance(Int) | pop
+type FewSlots = Int where 1 <= it <= 12
+
+test "any times and span agree with a plain list" (
+  capacity: FewSlots,
+  span: Span,
+  steps: List<TimedStep>,
+) {
+  var pair = Pair.new(capacity, span)
+  for step in steps {
+    match step {
+      :push(time) => pair.push(time)
+      :advance(time) => pair.advance(time)
+      :pop => pair.pop()
+    }
+  }
+}
+
+// Generated times seldom stay in order for long enough to fill a window and leave it behind.
+test "a sensor that jitters and stalls agrees with a plain list" {
+  (capacity, span) = each((1, 1), (2, 10), (7, 5), (12, 30), (40, 20), (40, 100))
+  var pair = Pair.new(capacity, span), rng = random.new(capacity + span), times_behind = 0
+  var now = each(Int.min_value() + 3, -500, Int.max_value() - 3000 * span)
+  for _ in 0..3000 {
+    now += if rng.below(50) == 0 { rng.below(2 * span) } else { rng.below(2) }
+    match rng.below(10) {
+      0 => pair.pop()
+      1 => pair.advance(now - rng.below(4))
+      2 => pair.push(now - rng.below(4))
+      else => pair.push(now)
+    }
+
+    times_behind += Int(pair.window.is_behind())
+  }
+
+  expect (times_behind > 0) == (capacity > 5)
+}
