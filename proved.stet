@@ -1,7 +1,10 @@
 // This file is only here for its claims, which need several calls or a particular operation.
+import ./expiry { drop_count, is_expired }
 import ./stacks { Stacks }
-import ./steady { Window, Capacity, Empty, Full }
+import ./steady { Window, TimedWindow, Capacity, Span, Behind, Empty, Full, Late }
 import ./totals { in_order, is_associative, is_total_of, total_is_in_order }
+
+part proved_timed
 
 pub type Call = push(Int) | pop | slide(Int)
 

@@ -5,6 +5,7 @@ pub module
 
 must only panic explicitly
 
+import ./expiry { drop_count, is_expired, is_in_order }
 import ./stacks { Stacks, add_value, apply, drop_value, written_list }
 import ./totals { is_total_of }
 
@@ -112,7 +113,11 @@ pub inline fn Window.slide(edit self, take value: T) {
 }
 
 // Drops every value at once, for a timed window whose readings have all expired.
-inline fn Window.clear(edit self) { @stacks.clear() }
+inline fn Window.clear(edit self) {
+  claim @holds([]) and @capacity() == old @capacity()
+
+  @stacks.clear()
+}
 
 // Returns the window's values combined from oldest to newest.
 pub inline fn Window.total(self) -> T {

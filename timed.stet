@@ -21,6 +21,21 @@ pub type TimedWindow<T: Owned + Copy> {
   last_time: Int = Int.min_value(),
 } where oldest < times.size, times.size == window.stacks.slots.size
 
+// Whether these are the held readings' times and values, oldest first.
+pub spec fn TimedWindow.holds(self, times: [Int], values: [T]) -> Bool {
+  @has_times(times) and @window.holds(values)
+}
+
+// A push with a time before this is late.
+pub spec fn TimedWindow.last_accepted(self) -> Int { @last_time }
+
+spec fn TimedWindow.has_times(self, times: [Int]) -> Bool {
+  times.size == @size()
+    and is_in_order(times)
+    and (times.size == 0 or times[times.size - 1] == @last_time)
+    and every at in 0..times.size { times[at] == @times[@index_of(at)] }
+}
+
 pub data Late {}
 pub data Behind {}
 
@@ -40,6 +55,9 @@ pub inline fn TimedWindow.new(
   empty_total: T,
   take combine: fn(T, T) -> T,
 ) -> TimedWindow<T> {
+  claim result.holds([], []) and result.capacity() == capacity and result.span() == span
+  claim result.clock() is none and result.last_accepted() == Int.min_value()
+
   window = Window.new(capacity, empty_total, combine)
   TimedWindow { window, span, times: written_list(capacity, 0) }
 }
@@ -66,6 +84,21 @@ pub fn TimedWindow.is_behind(self) -> Bool { @clock is some(now) and @holds_expi
 // Moves the clock on to this time, unless it's there already. If every held reading has expired,
 // they're all dropped, and otherwise up to four that have.
 pub inline fn TimedWindow.advance(edit self, time: Int) {
+  spec clock = max(old @clock else time, time)
+
+  claim @clock == clock and @last_time == old @last_time
+  claim @capacity() == old @capacity() and @span == old @span
+  claim apply.calls.size <= 4
+  claim every times: List<Int> {
+    dropped = drop_count(times, clock, @span)
+    if (old self).has_times(times) { @has_times(times[dropped..]) }
+  }
+
+  claim @size() <= old @size()
+  claim every values: List<T> {
+    if (old @window).holds(values) { @window.holds(values[old @size() - @size()..]) }
+  }
+
   now = @clock_after(time)
   @clock = now
   if has_expired(@last_time, now, @span) {
@@ -73,7 +106,18 @@ pub inline fn TimedWindow.advance(edit self, time: Int) {
     return
   }
 
-  for _ in 0..drops_per_call {
+  for dropped in 0..drops_per_call {
+    invariant apply.calls.size <= dropped and @size() == old @size() - dropped
+    invariant every times: List<Int> {
+      if (old self).has_times(times) {
+        @has_times(times[dropped..]) and dropped <= drop_count(times, now, @span)
+      }
+    }
+
+    invariant every values: List<T> {
+      if (old @window).holds(values) { @window.holds(values[dropped..]) }
+    }
+
     if not @holds_expired(now) { return }
     @pop() catch _ { panic("an expired reading is held") }
   }
@@ -81,6 +125,28 @@ pub inline fn TimedWindow.advance(edit self, time: Int) {
 
 // Advances to the reading's time, and adds it as the newest. A refused push doesn't advance.
 pub inline fn TimedWindow.push(edit self, time: Int, take value: T) fails Late | Full {
+  spec clock = max(old @clock else time, time)
+  spec is_late = time < old @last_time or is_expired(time, clock, old @span)
+
+  claim (fails Late) == is_late
+  claim if fails { identical(self, old self) } else { @clock == clock and @last_time == time }
+  claim @capacity() == old @capacity() and @span == old @span
+  claim apply.calls.size <= 7
+  claim every times: List<Int> {
+    dropped = drop_count(times, clock, @span)
+    if (old self).has_times(times) and not is_late {
+      fails == (times.size - dropped == @capacity())
+        and (fails or @has_times(times[dropped..] + [time]))
+    }
+  }
+
+  claim if succeeds { 0 < @size() <= old @size() + 1 }
+  claim every values: List<T> {
+    if succeeds and (old @window).holds(values) {
+      @window.holds(values[old @size() + 1 - @size()..] + [value])
+    }
+  }
+
   now = @clock_after(time)
   if time < @last_time or has_expired(time, now, @span) { fail Late {} }
   if @window.is_full() and not @holds_expired(now) { fail Full {} }
@@ -94,12 +160,34 @@ pub inline fn TimedWindow.push(edit self, time: Int, take value: T) fails Late |
 
 // Drops the oldest held reading, whether or not it has expired.
 pub inline fn TimedWindow.pop(edit self) fails Empty {
+  claim fails == (old @size() == 0)
+  claim if fails { identical(self, old self) } else { @size() == old @size() - 1 }
+  claim @clock == old @clock and @last_time == old @last_time
+  claim @capacity() == old @capacity() and @span == old @span
+  claim apply.calls.size <= 1
+  claim every times: List<Int> {
+    if succeeds and (old self).has_times(times) { @has_times(times[1..]) }
+  }
+
+  claim every values: List<T> {
+    if succeeds and (old @window).holds(values) { @window.holds(values[1..]) }
+  }
+
   @window.pop()
   @oldest = @index_of(1)
 }
 
 // Returns the readings that haven't expired or been popped, combined from oldest to newest.
 pub inline fn TimedWindow.total(self) -> T fails Behind {
+  claim fails == @is_behind()
+  claim apply.calls.size <= 1
+  claim if succeeds and @size() == 0 { identical(result, @window.empty_total) }
+  claim every values: List<T> {
+    if succeeds and @window.holds(values) and values.size > 0 {
+      is_total_of(result, values, @window.combine)
+    }
+  }
+
   if @is_behind() { fail Behind {} }
   @window.total()
 }
