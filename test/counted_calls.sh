@@ -1,5 +1,5 @@
 #!/bin/sh
-# Counts the calls that an importer's operation really gets from a Window. A stored function can't
+# Counts the calls that an importer's operation really gets from a window. A stored function can't
 # keep a count, so this one traces each call, and awk adds them up.
 set -e
 package=$PWD
@@ -9,7 +9,7 @@ cd "$project"
 cp "$package/package.stet" .
 mkdir src
 cat > src/main.stet <<'STET'
-import local/steady { Window }
+import local/steady { TimedWindow, Window }
 
 type Step = push | pop | slide
 
@@ -18,7 +18,44 @@ fn larger(older: Int, newer: Int) -> Int {
   max(older, newer)
 }
 
+// Each number of readings leaves the stacks at a different point in their work.
+fn stall_and_catch_up(readings: Int, stall: Int) {
+  trace("@timed_new")
+  var window = TimedWindow<Int>.new(40, 100, 0, larger)
+  now = 99 + stall
+  for time in 0..readings {
+    trace("@timed_push")
+    window.push(time, time)
+  }
+
+  // An advance uses up the stacks' slack, so the push takes a step for each reading that it drops.
+  for _ in 0..2 {
+    trace("@advance")
+    window.advance(now)
+    trace("@timed_push")
+    window.push(now, 0) catch _ {}
+  }
+
+  while window.size() > 0 {
+    trace("@is_behind")
+    if window.is_behind() {
+      trace("@advance")
+      window.advance(now)
+    } else {
+      trace("@timed_pop")
+      window.pop()
+    }
+
+    trace("@timed_total")
+    _ = window.total() catch _ { 0 }
+  }
+}
+
 fn main() {
+  for readings in 1..=40 {
+    for stall in [0, 5, 30, 1000] { stall_and_catch_up(readings, stall) }
+  }
+
   for capacity in [1, 2, 3, 9, 200] {
     trace("@new")
     var window = Window<Int>.new(capacity, 0, larger)
@@ -43,12 +80,17 @@ stet add "$package" local/steady
 stet run src/main.stet 2> trace.txt || { tail trace.txt; exit 1; }
 
 # Each limit is reached too, so a trace that showed no calls would fail.
-sed -n 's/.*@\([a-z]*\)"*$/\1/p' trace.txt | awk '
+sed -n 's/.*@\([a-z_]*\)"*$/\1/p' trace.txt | awk '
   $1 != "operation" { step = $1; calls = 0; next }
   ++calls > most[step] { most[step] = calls }
   END {
     found = sprintf("new %d, push %d, pop %d, slide %d, total %d",
       most["new"], most["push"], most["pop"], most["slide"], most["total"])
     print "The most calls of the operation: " found
-    exit found != "new 0, push 3, pop 1, slide 3, total 1"
+    timed = sprintf("new %d, push %d, advance %d, pop %d, total %d, is_behind %d",
+      most["timed_new"], most["timed_push"], most["advance"], most["timed_pop"],
+      most["timed_total"], most["is_behind"])
+    print "And from a timed window: " timed
+    exit found != "new 0, push 3, pop 1, slide 3, total 1" ||
+      timed != "new 0, push 7, advance 4, pop 1, total 1, is_behind 0"
   }'

@@ -18,7 +18,7 @@ cp "$package/package.stet" .
 mkdir src
 cat > src/main.stet <<'STET'
 import io
-import local/steady { Window }
+import local/steady { TimedWindow, Window }
 
 data PageFaults { count: Int }
 
@@ -88,6 +88,25 @@ fn report<T: Owned + Copy + Equal>(
   counts.sum()
 }
 
+// A timed window has a second ring, of times, which start as zeros.
+fn timed_faults_while_filling(capacity: Int) -> Int {
+  var window = TimedWindow<Int>.new(capacity, capacity, 0, larger)
+  _ = page_faults()
+  before = page_faults()
+  for time in 0..capacity { window.push(time, time) }
+  count = page_faults() - before
+  if window.total() != capacity - 1 { panic("the total is the last reading") }
+  count
+}
+
+fn report_timed(capacities: [Int]) -> Int {
+  _ = timed_faults_while_filling(capacities[0] / 5)
+
+  counts = capacities.map(capacity => timed_faults_while_filling(capacity))
+  Console.print("times: {counts}")
+  counts.sum()
+}
+
 fn main() {
   // The larger rings span ten huge pages or more, which is too many to come from earlier rings.
   sizes = [100, 2000]
@@ -113,6 +132,7 @@ fn main() {
     ),
     report("an array of zeros", sizes, n => Window.new(n, spectrum(0), latest), spectrum),
     report("zero", [3_000_000, 10_000_000], n => Window.new(n, 0, larger), n => n),
+    report_timed([3_000_000, 10_000_000]),
   ]
 
   if counts.sum() > 0 { fail PageFaults { count: counts.sum() } }

@@ -1,5 +1,5 @@
 // Runs the package at sizes that are too slow for an ordinary test, and checks every answer.
-import steady { Window }
+import steady { TimedWindow, Window }
 import ../demo/gimbal { Gimbal, Rotation, angle_between, compose }
 
 data WrongTotal { step: Int }
@@ -42,7 +42,38 @@ fn check_every_call(edit window: Window<Run?>) {
   }
 }
 
+fn add(older: Int, newer: Int) -> Int { older + newer }
+
+// Fills a window of two million with ones, and pushes a 7 at this time. Then it catches up, and
+// pops what's left. Returns the size after the push, the number of advances, and the total.
+fn stall_until(edit window: TimedWindow<Int>, now: Int) -> (Int, Int, Int) {
+  claim never allocates
+  claim never frees
+
+  for time in 0..2_000_000 { window.push(time, 1) }
+  window.push(now, 7)
+  size = window.size()
+
+  var advances = 0
+  while window.is_behind() {
+    window.advance(now)
+    advances += 1
+  }
+
+  total = window.total()
+  while window.size() > 0 { window.pop() }
+  (size, advances, total)
+}
+
+fn check_long_stalls() {
+  for (now, expected) in [(3_999_999, (1, 0, 7)), (3_999_998, (1_999_997, 499_999, 8))] {
+    var window = TimedWindow<Int>.new(2_000_000, 2_000_000, 0, add)
+    if stall_until(edit window, now) != expected { fail WrongTotal { step: now } }
+  }
+}
+
 fn main() {
+  check_long_stalls()
   check_five_million_readings()
 
   var window = Window<Run?>.new(3_000_000, none, join)

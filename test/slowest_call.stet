@@ -1,6 +1,6 @@
 // The limits on calls of the operation would still hold if a call went through the whole ring
 // without combining anything. Only the clock can show that, so this times every call.
-import steady { Window }
+import steady { Empty, Full, Late, TimedWindow, Window }
 
 data SlowCalls { count: Int, first: Int }
 
@@ -40,12 +40,42 @@ fn slow_calls() -> Set<Int> {
   slow
 }
 
-fn main() {
-  var always_slow = slow_calls()
+// Fills a timed window, and pushes once more round the ring. A stall then leaves only its newest
+// reading alive, and it catches up. It fills again, and a second stall leaves none alive.
+fn slow_timed_calls() -> Set<Int> {
+  var window = TimedWindow<Int>.new(capacity, capacity, 0, larger), slow = Set<Int>(), now = 0
+  first_stall = 2 * capacity
+  caught_up = first_stall + capacity / 4
+  second_stall = caught_up + capacity
+  for call in 0..=second_stall {
+    is_advance = first_stall < call < caught_up
+    if call == first_stall { now += capacity - 2 }
+    if call == second_stall { now += capacity }
+    if not is_advance { now += 1 }
+
+    start = Clock.monotonic()
+    if is_advance { window.advance(now) } else { window.push(now, now) }
+    total = window.total() catch _ { -1 }
+    if Clock.monotonic() - start > limit { slow.add(call) }
+
+    is_behind = first_stall <= call < caught_up - 1
+    if total != if is_behind { -1 } else { now } { panic("it's behind just while it catches up") }
+  }
+
+  slow
+}
+
+fn check(find_slow: fn() -> Set<Int> fails Empty | Full | Late) {
+  var always_slow = find_slow()
   for _ in 1..runs {
     if always_slow.size == 0 { return }
-    always_slow = always_slow.intersection(slow_calls())
+    always_slow = always_slow.intersection(find_slow())
   }
 
   if always_slow.keys().min() is some(first) { fail SlowCalls { count: always_slow.size, first } }
+}
+
+fn main() {
+  check(() => slow_calls())
+  check(() => slow_timed_calls())
 }

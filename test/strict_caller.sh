@@ -11,7 +11,7 @@ mkdir src
 cat > src/main.stet <<'STET'
 must not panic
 
-import local/steady { Window }
+import local/steady { TimedWindow, Window }
 
 fn larger(older: u32, newer: u32) -> u32 { max(older, newer) }
 
@@ -22,7 +22,17 @@ pub fn tick(edit window: Window<u32>, reading: u32) -> u32 {
   window.total()
 }
 
+pub fn timed_tick(edit window: TimedWindow<u32>, time: Int, reading: u32) -> u32 {
+  window.pop() catch _ {}
+  window.push(time, reading) catch _ {}
+  while window.is_behind() { window.advance(time) }
+  window.total() catch _ { 0 }
+}
+
 fn main() {
+  var timed = TimedWindow<u32>.new(3, 10, 0, larger)
+  for time in [0, 4, 30] { Console.print("{timed_tick(edit timed, time, 1)}") }
+
   var window = Window<u32>.new(3, 0, larger)
   for reading in [u32(5), 4, 1, 3, 2] { Console.print("{tick(edit window, reading)}") }
 }
