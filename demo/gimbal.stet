@@ -27,9 +27,12 @@ pub fn Gimbal.true_turn(self, readings: Size) -> Rotation {
   attitude_after(max(@readings - readings, 0)).inverse().times(@attitude)
 }
 
-// The camera pans round and round at an uneven rate, while it nods, and rolls with a slight tremor.
 fn attitude_after(readings: Size) -> Rotation {
-  seconds = F64(readings) / F64(readings_per_second)
+  attitude_at(F64(readings) / F64(readings_per_second))
+}
+
+// The camera pans round and round at an uneven rate, while it nods, and rolls with a slight tremor.
+pub fn attitude_at(seconds: F64) -> Rotation {
   pan = 0.3 * seconds + wave(0.9, 0.1371, seconds)
   tilt = wave(0.6, 0.2213, seconds)
   roll = wave(0.2, 0.4177, seconds) + wave(0.004, 17.293, seconds)

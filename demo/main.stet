@@ -1,11 +1,16 @@
 // A camera gimbal takes a thousand readings a second. After each one, it wants to know how far it
 // has turned in the last second, which is the composition of its latest thousand rotations.
-import steady { Window }
+// In a second run its gyro is unreliable, so it keeps the readings by their times instead.
+import steady { TimedWindow, Window }
 import ./gimbal { Gimbal, Rotation, angle_between, compose }
+import ./unreliable { Gyro, second }
 
 const window_size = 1000
 const reports = 10
 const readings_per_report = 500_000
+
+// With jitter, a second can hold one reading more than usual.
+const timed_capacity = window_size + 1
 
 // The control loop. It returns the widest turn that the window held, in radians.
 fn track(edit gimbal: Gimbal, edit window: Window<Rotation>, readings: Size) -> F64 {
@@ -30,7 +35,7 @@ fn print_report(gimbal: Gimbal, turn: Rotation, widest: F64) {
   Console.print("{readings}{degrees(pan)}{degrees(tilt)}{degrees(roll)}{degrees(widest)}  {error}")
 }
 
-fn main() {
+fn run_by_count() {
   var gimbal = Gimbal.new()
   var window = Window<Rotation>.new(window_size, Rotation.identity(), compose)
 
@@ -44,4 +49,60 @@ fn main() {
 
   seconds = (Clock.monotonic() - start).float_seconds()
   Console.print("{gimbal.readings.with_commas()} readings took {seconds.to_fixed(2)} s.")
+}
+
+// What the second run's loop has seen: the extra calls that it spent catching up, and the furthest
+// that a total was from the true turn over exactly the latest second, in radians.
+data Tracked { advances: Int = 0, worst_miss: F64 = 0.0 }
+
+fn track_by_time(edit gyro: Gyro, edit window: TimedWindow<Rotation>, readings: Size) -> Tracked {
+  claim never allocates
+  claim never frees
+
+  var tracked = Tracked {}
+  for _ in 0..readings {
+    rotation = gyro.read()
+    window.push(gyro.time, rotation)
+    while window.is_behind() {
+      window.advance(gyro.time)
+      tracked.advances += 1
+    }
+
+    miss = angle_between(window.total(), gyro.true_turn_over(second))
+    tracked.worst_miss = max(tracked.worst_miss, miss)
+  }
+
+  tracked
+}
+
+fn print_timed_report(gyro: Gyro, window: TimedWindow<Rotation>, tracked: Tracked) {
+  turn = window.total()
+  (roll, tilt, pan) = turn.to_euler(:xyz)
+  miss = angle_between(turn, gyro.true_turn_over(second))
+  error = angle_between(turn, gyro.true_turn_of_readings(second)).to_degrees().to_fixed(14)
+  counts = [gyro.readings, window.size(), tracked.advances].map(n => n.with_commas().pad_start(9))
+  angles = [pan, tilt, roll, miss, tracked.worst_miss].map(angle => degrees(angle))
+  Console.print("{counts.join("")}{angles.join("")}  {error}")
+}
+
+fn run_by_time() {
+  var gyro = Gyro.new()
+  var window = TimedWindow<Rotation>.new(timed_capacity, second, Rotation.identity(), compose)
+
+  Console.print("The turn over the latest second, with jitter, losses and stalls, in degrees:")
+  Console.print(" readings     held advances     pan    tilt    roll    miss   worst  error")
+  start = Clock.monotonic()
+  for _ in 0..reports {
+    tracked = track_by_time(edit gyro, edit window, readings_per_report)
+    print_timed_report(gyro, window, tracked)
+  }
+
+  seconds = (Clock.monotonic() - start).float_seconds()
+  Console.print("{gyro.readings.with_commas()} readings took {seconds.to_fixed(2)} s.")
+}
+
+fn main() {
+  run_by_count()
+  Console.print("")
+  run_by_time()
 }

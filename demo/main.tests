@@ -35,3 +35,47 @@ test "tracking takes every reading, and finds the widest turn" {
   expect gimbal.readings == 3000
   expect (widest - expected).abs() < rounding
 }
+
+test "the unreliable gyro jitters, loses readings, and stalls for less and more than a second" {
+  var gyro = Gyro.new(), gaps = List<Int>()
+  while gyro.time < 41 * second {
+    before = gyro.time
+    _ = gyro.read()
+    gaps.push(gyro.time - before)
+  }
+
+  expect gaps.all(gap => gap > 0)
+  expect gaps.any(gap => gap < 900) and gaps.any(gap => 1100 < gap < 1400)
+  expect gaps.count(gap => 1600 < gap < 10_000) > 100
+  expect gaps.any(gap => second / 10 < gap < second) and gaps.any(gap => gap > second)
+}
+
+test "through every kind of stall, the timed total is the latest second's readings in order" {
+  var gyro = Gyro.new(), twin = Gyro.new(), readings = List<(Int, Rotation)>(), advances = 0
+  var window = TimedWindow<Rotation>.new(timed_capacity, second, Rotation.identity(), compose)
+  while gyro.time < 42 * second {
+    advances += track_by_time(edit gyro, edit window, 300).advances
+    for _ in 0..300 {
+      rotation = twin.read()
+      readings.push((twin.time, rotation))
+    }
+
+    readings.retain(((time, _)) => time > twin.time - second)
+    var plain = Rotation.identity()
+    for (_, rotation) in readings { plain = plain.times(rotation) }
+    expect window.size() == readings.size
+    expect angle_between(window.total(), plain) < rounding
+    expect angle_between(window.total(), gyro.true_turn_of_readings(second)) < rounding
+  }
+
+  expect advances > 0
+}
+
+test "until the first stall, the timed total misses the true second by a few readings at most" {
+  var gyro = Gyro.new()
+  var window = TimedWindow<Rotation>.new(timed_capacity, second, Rotation.identity(), compose)
+  tracked = track_by_time(edit gyro, edit window, 5000)
+
+  // The camera turns by under 0.003 radians in a tick.
+  expect 0.0001 < tracked.worst_miss < 0.01
+}

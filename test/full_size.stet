@@ -1,6 +1,7 @@
 // Runs the package at sizes that are too slow for an ordinary test, and checks every answer.
 import steady { TimedWindow, Window }
 import ../demo/gimbal { Gimbal, Rotation, angle_between, compose }
+import ../demo/unreliable { Gyro, second }
 
 data WrongTotal { step: Int }
 
@@ -11,6 +12,19 @@ fn check_five_million_readings() {
   for step in 0..5_000_000 {
     window.slide(gimbal.read())
     is_close = angle_between(window.total(), gimbal.true_turn(1000)) < 1e-12
+    if not is_close { fail WrongTotal { step } }
+  }
+}
+
+// The same, for the readings of the latest second from a gyro that jitters and stalls.
+fn check_five_million_timed_readings() {
+  var gyro = Gyro.new()
+  var window = TimedWindow<Rotation>.new(1001, second, Rotation.identity(), compose)
+  for step in 0..5_000_000 {
+    rotation = gyro.read()
+    window.push(gyro.time, rotation)
+    while window.is_behind() { window.advance(gyro.time) }
+    is_close = angle_between(window.total(), gyro.true_turn_of_readings(second)) < 1e-12
     if not is_close { fail WrongTotal { step } }
   }
 }
@@ -73,8 +87,9 @@ fn check_long_stalls() {
 }
 
 fn main() {
-  check_long_stalls()
   check_five_million_readings()
+  check_five_million_timed_readings()
+  check_long_stalls()
 
   var window = Window<Run?>.new(3_000_000, none, join)
   check_every_call(edit window)
