@@ -56,7 +56,8 @@ fn check_every_call(edit window: Window<Run?>) {
   }
 }
 
-fn add(older: Int, newer: Int) -> Int { older + newer }
+// The window's claims are proved again for this operation, so it has to work on any two Ints.
+fn add(older: Int, newer: Int) -> Int { older +% newer }
 
 // Fills a window of two million with ones, and pushes a 7 at this time. Then it catches up, and
 // pops what's left. Returns the size after the push, the number of advances, and the total.
