@@ -162,6 +162,7 @@ pub fn timed_queries(window: TimedWindow<Sample>) -> (Size, Int?, Int?, Bool) {
   claim operation never called
   claim never panics
 
+  _ = (window.capacity(), window.span(), window.clock())
   (window.size(), window.oldest_time(), window.newest_time(), window.is_behind())
 }
 
