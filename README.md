@@ -1,5 +1,5 @@
 # steady
-Keeps the combined value of a sliding window, for a control loop that can't afford an occasional slow step. You supply an associative operation, which needn't commute or have an inverse or an identity. Every push, pop and query then takes constant time, even in the worst case.
+Keeps the combined value of a sliding window, for a control loop that can't afford an occasional slow step. You supply an associative operation, which needn't commute or have an inverse or an identity. Every push, pop and query then takes constant time, even in the worst case. A `Window` keeps a number of values, and a `TimedWindow` keeps a span of time.
 
 Add the package to your project with `stet add DIR local/steady`, where DIR is this folder.
 
@@ -35,8 +35,50 @@ fn main() {
 
 Inside are the two stacks of the classic queue, sharing the ring, and each push, pop or slide does a little of the reversal. The ring is all the memory that a window of plain values allocates. The top of stacks.stet explains how.
 
+## A window by time
+A `TimedWindow` keeps "the last second". You give it the times, as 64-bit signed numbers in your own unit, and any time works. It never reads a real clock. Its clock is the greatest time given to a call that wasn't refused, and a reading has expired once that's a whole span or more past its time.
+
+```stet
+import local/steady { TimedWindow }
+
+fn add(older: Int, newer: Int) -> Int { older + newer }
+
+fn main() {
+  // How many readings came in the last 100 ms.
+  var recent = TimedWindow<Int>.new(128, 100, 0, add)
+  for time in 0..50 { recent.push(time, 1) }
+
+  // The sensor stalls, and 41 readings expire. Each call drops four, so this loop catches up.
+  now = 140
+  recent.advance(now)
+  while recent.is_behind() { recent.advance(now) }
+  Console.print("{recent.total()}")  // This prints 9.
+}
+```
+
+A loop that can't spare the time can make a few of those calls in each cycle, and do without a total until it has caught up.
+
+| Call | What it does | Calls of your operation |
+|-|-|-|
+| `TimedWindow<T>.new(capacity, span, empty_total, combine)` | Makes an empty window with no clock. The span is at least 1. It writes the ring now, and a time for each slot. | 0 |
+| `advance(time)` | Moves the clock on, unless the time is earlier. If every held reading has expired, it drops them all. Otherwise it drops the oldest four, or all that have expired if that's fewer. | At most 4 |
+| `push(time, value)` | Advances, and adds the newest reading, or fails with `Late` or `Full`. | At most 7 |
+| `pop()` | Drops the oldest held reading, expired or not, or fails with `Empty`. | At most 1 |
+| `total()` | Returns the held readings combined from oldest to newest, or fails with `Behind` while an expired one is held. | At most 1 |
+| `is_behind()` | Says whether an expired reading is held. | 0 |
+| `size()`, `capacity()`, `span()` | Say how many readings are held, and how it was set up. | 0 |
+| `clock()`, `oldest_time()`, `newest_time()` | Return the clock, and the times of the oldest and newest held readings, or none. | 0 |
+
+- A push is `Late` if its time is before the last accepted reading's, even one that has left, or has already expired. Any other time is fine, even one before the clock, and equal times combine in the order pushed.
+- Otherwise it's `Full` if every slot is taken, and advancing to its time would free none. A refused push doesn't advance.
+- What's said above about your operation and values applies here too. An expired reading is still a neighbor until it's dropped, so while the window is behind, your operation can be given a run that's longer than the span.
+
 ## The demo
 demo/ simulates a camera gimbal, which composes its latest thousand rotations after each of five million readings. That takes about a second. It prints some of the results, and how far each is from the camera's true turn. Its quaternions come from extra/space, which the package itself doesn't need.
+
+A second run, of about three seconds, keeps the latest second of five million readings from a gyro that jitters, loses 2% of them, and stalls for 40 ms to 2.5 s. Each reading is the turn since the last one that arrived. It prints how many extra `advances` went on catching up, and compares the total with two true turns:
+- `miss` is how far it is from the turn over exactly the latest second, and `worst` is the largest miss since the line before. That's large around a stall, because one reading covers the whole gap, and a window keeps all of a reading or none of it.
+- `error` is how far it is from the turn over the time that the second's readings cover. That's only rounding.
 
     stet build demo/main.stet -o tmp/gimbal && tmp/gimbal
 
@@ -67,7 +109,7 @@ bench/load.stet times five control loops of 100 million calls, each of which rea
 Most of a rotation's time is your operation, which a slide and a total call four times between them. To move a full window along, `slide` is quicker than a pop and a push. A window of under about 16 values starts a reversal every few calls, and a slide can then take up to about three times as long.
 
 ## What's proved
-These hold for every capacity and every sequence of calls.
+These hold for every capacity and every sequence of calls. For a `Window`:
 - The total is the window's values combined from oldest to newest, each once, with the parentheses placed somewhere. So no value that has left is part of it, and nor is `empty_total`, which is just what an empty window returns. This asks nothing of the operation, so it holds for rotations too.
 - If the operation is associative, the total is exactly what you'd get by combining the values one at a time.
 - The window's values are the ones that a plain list would hold after the same pushes, pops and slides, and `size`, `is_empty` and `is_full` agree with that list. The capacity never changes.
@@ -75,26 +117,34 @@ These hold for every capacity and every sequence of calls.
 - The limits in the table hold. The proof counts the calls of the operation itself, from wherever they're made.
 - No index is ever outside the ring, and no call panics unless your operation does. None of that is left to a check at run time. A push, a pop, a slide or a query always ends, if your operation does.
 
-The claims about one call are in steady.stet, and those about several calls or a particular operation are in proved.stet. totals.stet defines a total.
+For a `TimedWindow`, with any span and any times:
+- It holds the readings, and has the clock, that plain lists would after the same calls, by the rules above. `size`, `oldest_time` and `newest_time` agree with those lists. The capacity and the span never change.
+- A reading only leaves by a pop, or after it has expired. The total is `Behind`, and `is_behind` is true, exactly when a held reading has expired. Otherwise the total is the held readings combined from oldest to newest, each once, or `empty_total` if there are none. So it's never stale.
+- A push is refused as late or as full, and a pop as empty, exactly when the rules say. A refusal changes nothing, not even the clock, and doesn't call the operation.
+- The limits in its table hold, however far the clock jumps.
+- No time overflows, and no call panics unless your operation does. An advance, a push, a pop, a total and the loop that catches up always end, if your operation does.
+
+The claims about one call are in steady.stet and timed.stet, and those about several calls or a particular operation are in proved.stet and proved_timed.stet. totals.stet defines a total, and expiry.stet what an advance drops.
 
 ### Where the proofs stop
 - A proof is checked for particular types. The total is proved for Ints with any operation, and each call's effect on the contents also for the rotations and the other types that this project uses it with. The limits on calls, and that calls end and don't panic, are proved for one type and one operation. A window can't look inside a value, so it does the same with yours, but that step is an argument and not a proof.
 - Nothing checks that your operation is associative. What's proved of the total assumes that the operation returns.
 - How far rounding can move a total isn't proved, and nor is anything about time.
-- `new` can run out of memory. If your code doesn't show that the capacity is at least 1, that's checked at run time.
+- `new` can run out of memory. If your code doesn't show that the capacity or the span is at least 1, that's checked at run time.
 
 If a proof of your own relies on a call's claims, Stet proves them again for your type. For `slide`, that takes some seconds the first time.
 
 ### Allocation
-The compiler checks that the gimbal's loop never allocates or frees memory, and nor does a loop in test/full_size.stet that pushes, slides, pops and queries a window. It checks the same of the stacks with `max` on Ints. To have it checked for your values and operation, write `claim never allocates` on your own loop.
+The compiler checks that the gimbal's two loops never allocate or free memory, and nor do the loops in test/full_size.stet that push, slide or advance, pop and query each kind of window. It checks the same of the stacks with `max` on Ints. To have it checked for your values and operation, write `claim never allocates` on your own loop.
 
 ## What's only tested
-- The gimbal's totals, of a thousand rotations in F64, are right to within 10⁻¹² radians. The tests compare its first 2,200 totals with composing the readings in order, and all five million with its true turn. A larger window rounds more.
-- On Linux, a new ring takes no page faults as it fills, even if `empty_total` is zero or `none`.
-- No call is slow. In a window of two million Ints, every push, pop and slide, with a query after it, takes under 100 µs in at least one of five runs. None of those calls has a loop or recursion. Finer times are only measured, by bench/.
+- The gimbal's totals, of a thousand rotations in F64, are right to within 10⁻¹² radians. The tests compare its first 2,200 totals with composing the readings in order, and all five million with its true turn. A larger window rounds more. The timed run is held to the same bound, against composing in order at every 300th reading of its first 42 seconds, and against the true turn of its readings for all five million.
+- On Linux, a new ring takes no page faults as it fills, even if `empty_total` is zero or `none`. Nor do a timed window's times.
+- No call is slow. In a window of two million Ints, every push, pop and slide, with a query after it, takes under 100 µs in at least one of five runs. So does every push and advance of a timed window of that size, through stalls that expire nearly all or all of it. None of those calls has recursion, and the only loop is an advance's, of four passes at most. Finer times are only measured, by bench/.
 
 Tests also try what's proved, on other types and in built programs:
 - generated calls, and long runs of slides, against a plain list of texts;
 - a push, a pop and a slide from every layout that a ring of up to 20 slots can reach, and long runs on larger rings, where every call of the operation is counted, and has to join neighbors that are still in the window;
 - every total of a window of three million values, as it fills, slides and drains;
+- a timed window against a plain list, with generated calls and with a sensor that jitters and stalls, at both ends of the range of times;
 - from a project that imports the package, the calls that its operation really gets, and that it can say `must not panic`.
