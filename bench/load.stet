@@ -1,7 +1,7 @@
 // Times control loops that read the total after every call. With an argument, it runs just the
 // loops whose names contain it.
 import random
-import steady { Window }
+import steady { Behind, Empty, Full, Late, TimedWindow, Window }
 import ../demo/gimbal { Gimbal, Rotation, compose }
 
 const calls = 100_000_000
@@ -57,7 +57,28 @@ fn burst_rotations(capacity: Int, readings: [Rotation]) -> Text {
   checksum.to_fixed(0)
 }
 
-fn report(name: Str, run: fn() -> Text fails steady.Full | steady.Empty) {
+// One reading comes at each time, so once the window is full, each push drops one.
+fn push_timed_rotations(span: Int, readings: [Rotation]) -> Text {
+  var window = TimedWindow<Rotation>.new(span, span, Rotation.identity(), compose), checksum = 0.0
+  for time in 0..calls {
+    window.push(time, readings[time % cycle])
+    checksum += weigh(window.total())
+  }
+
+  checksum.to_fixed(0)
+}
+
+fn push_timed_numbers(span: Int, readings: [Int]) -> Text {
+  var window = TimedWindow<Int>.new(span, span, 0, larger), checksum = 0
+  for time in 0..calls {
+    window.push(time, readings[time % cycle])
+    checksum += window.total()
+  }
+
+  "{checksum}"
+}
+
+fn report(name: Str, run: fn() -> Text fails Behind | Empty | Full | Late) {
   if Env.args() is [wanted] and not name.contains("{wanted}") { return }
 
   start = Clock.monotonic()
@@ -80,4 +101,8 @@ fn main() {
   }
 
   report("bursts, 1,000", () => burst_rotations(1000, rotations))
+  for span in [1000, 1_000_000] {
+    report("timed turns, {span.with_commas()}", () => push_timed_rotations(span, rotations))
+    report("timed max, {span.with_commas()}", () => push_timed_numbers(span, numbers))
+  }
 }
