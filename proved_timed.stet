@@ -17,7 +17,7 @@ spec fn PlainTimed.advanced(self, time: Int, span: Int) -> PlainTimed {
   require @times.size == @values.size
 
   clock = max(@clock else time, time)
-  dropped = drop_count(@times, clock, span)
+  dropped = drop_count(@times, clock - span + 1)
   PlainTimed {
     times: @times[dropped..],
     values: @values[dropped..],

@@ -19,7 +19,10 @@ pub type TimedWindow<T: Owned + Copy> {
 
   // The time of the last accepted reading, even if it has left. At first no time is before it.
   last_time: Int = Int.min_value(),
-} where oldest < times.size, times.size == window.stacks.slots.size
+
+  // Readings before this time had expired when the span was set, so a longer one can't revive them.
+  expired_before: Int = Int.min_value(),
+} where oldest < times.size, times.size == window.stacks.slots.size, expired_before <= last_time
 
 // Whether these are the held readings' times and values, oldest first.
 pub spec fn TimedWindow.holds(self, times: [Int], values: [T]) -> Bool {
@@ -90,7 +93,7 @@ pub inline fn TimedWindow.advance(edit self, time: Int) {
   claim @capacity() == old @capacity() and @span == old @span
   claim apply.calls.size <= 4
   claim every times: List<Int> {
-    dropped = drop_count(times, clock, @span)
+    dropped = drop_count(times, @cutoff(clock))
     if (old self).has_times(times) { @has_times(times[dropped..]) }
   }
 
@@ -101,26 +104,18 @@ pub inline fn TimedWindow.advance(edit self, time: Int) {
 
   now = @clock_after(time)
   @clock = now
-  if has_expired(@last_time, now, @span) {
-    @window.clear()
-    return
-  }
+  @drop_before(@cutoff(now))
+}
 
-  for dropped in 0..drops_per_call {
-    invariant apply.calls.size <= dropped and @size() == old @size() - dropped
-    invariant every times: List<Int> {
-      if (old self).has_times(times) {
-        @has_times(times[dropped..]) and dropped <= drop_count(times, now, @span)
-      }
-    }
-
-    invariant every values: List<T> {
-      if (old @window).holds(values) { @window.holds(values[dropped..]) }
-    }
-
-    if not @holds_expired(now) { return }
-    @pop() catch _ { panic("an expired reading is held") }
-  }
+// Changes the span at once. Held readings outside the old span or the new one have expired for
+// good, and are dropped as by an advance, so a much shorter span can leave the window behind.
+pub inline fn TimedWindow.set_span(edit self, span: Span) {
+  shorter = min(@span, span)
+  @span = span
+  now = @clock else return
+  start = span_start(now, shorter)
+  @drop_before(start)
+  if start <= @last_time { @expired_before = max(@expired_before, start) }
 }
 
 // Advances to the reading's time, and adds it as the newest. A refused push doesn't advance.
@@ -133,7 +128,7 @@ pub inline fn TimedWindow.push(edit self, time: Int, take value: T) fails Late |
   claim @capacity() == old @capacity() and @span == old @span
   claim apply.calls.size <= 7
   claim every times: List<Int> {
-    dropped = drop_count(times, clock, @span)
+    dropped = drop_count(times, @cutoff(clock))
     if (old self).has_times(times) and not is_late {
       fails == (times.size - dropped == @capacity())
         and (fails or @has_times(times[dropped..] + [time]))
@@ -148,7 +143,7 @@ pub inline fn TimedWindow.push(edit self, time: Int, take value: T) fails Late |
   }
 
   now = @clock_after(time)
-  if time < @last_time or has_expired(time, now, @span) { fail Late {} }
+  if time < @last_time or time < span_start(now, @span) { fail Late {} }
   if @window.is_full() and not @holds_expired(now) { fail Full {} }
 
   @advance(time)
@@ -192,14 +187,43 @@ pub inline fn TimedWindow.total(self) -> T fails Behind {
   @window.total()
 }
 
-// Two times can be further apart than an Int can hold.
-inline fn has_expired(time: Int, now: Int, span: Span) -> Bool { i128(now) - time >= span }
+// Drops every held reading if they're all before the cutoff, and otherwise up to four that are.
+inline fn TimedWindow.drop_before(edit self, cutoff: Int) {
+  if @last_time < cutoff {
+    @window.clear()
+    return
+  }
+
+  for dropped in 0..drops_per_call {
+    invariant apply.calls.size <= dropped and @size() == old @size() - dropped
+    invariant every times: List<Int> {
+      if (old self).has_times(times) {
+        @has_times(times[dropped..]) and dropped <= drop_count(times, cutoff)
+      }
+    }
+
+    invariant every values: List<T> {
+      if (old @window).holds(values) { @window.holds(values[dropped..]) }
+    }
+
+    if not @holds_before(cutoff) { return }
+    @pop() catch _ { panic("an expired reading is held") }
+  }
+}
+
+// The earliest time that's within the span. A span can reach back past the least Int.
+inline fn span_start(now: Int, span: Span) -> Int { now.checked_sub(span - 1) else Int.min_value() }
+
+// With the clock at `now`, a held reading has expired if its time is before this.
+inline fn TimedWindow.cutoff(self, now: Int) -> Int { max(span_start(now, @span), @expired_before) }
 
 inline fn TimedWindow.clock_after(self, time: Int) -> Int { max(@clock else time, time) }
 
-// The times are in order, so if any has expired, the oldest has.
-inline fn TimedWindow.holds_expired(self, now: Int) -> Bool {
-  @size() > 0 and has_expired(@times[@oldest], now, @span)
+inline fn TimedWindow.holds_expired(self, now: Int) -> Bool { @holds_before(@cutoff(now)) }
+
+// The times are in order, so if any is before the cutoff, the oldest is.
+inline fn TimedWindow.holds_before(self, cutoff: Int) -> Bool {
+  @size() > 0 and @times[@oldest] < cutoff
 }
 
 // Returns the index of the time that's this many places after the oldest.

@@ -86,6 +86,125 @@ test "the least and the greatest times and spans don't overflow" {
   expect shortest.total() == "b"
 }
 
+test "a shorter span drops the readings that are outside it" {
+  var window = texts(8, 10)
+  for (time, letter) in [(0, "a"), (4, "b"), (4, "c"), (9, "d")] { window.push(time, letter) }
+  for (span, total) in [(9, "bcd"), (6, "bcd"), (5, "d")] {
+    window.set_span(span)
+    expect window.total() == total
+  }
+
+  expect window.span() == 5 and window.clock() == 9 and window.capacity() == 8
+  expect window.size() == 1 and window.oldest_time() == 9
+}
+
+test "a longer span keeps the readings for longer" {
+  var window = texts(8, 10)
+  for (time, letter) in [(0, "a"), (4, "b"), (9, "c")] { window.push(time, letter) }
+  for span in [10, 20] {
+    window.set_span(span)
+    expect window.total() == "abc"
+  }
+
+  window.push(15, "d")
+  expect window.total() == "abcd"
+  for (time, total) in [(19, "abcd"), (20, "bcd"), (24, "cd")] {
+    window.advance(time)
+    expect window.total() == total
+  }
+}
+
+test "the span can be set before there's a clock" {
+  var window = texts(8, 10)
+  window.set_span(3)
+  expect window.clock() is none and window.total() == "-"
+  window.push(-5, "a")
+  window.push(-3, "b")
+  expect window.total() == "ab"
+  window.push(-2, "c")
+  expect window.total() == "bc"
+}
+
+// A full window with a span of 100, which holds a to l at the times 0 to 11.
+fn twelve_letters() -> TimedWindow<Text> {
+  var window = texts(12, 100)
+  for time, letter in "abcdefghijkl".char_list() { window.push(time, "{letter}") }
+  window
+}
+
+test "a span that leaves out every reading drops them all at once" {
+  var window = twelve_letters()
+  window.advance(50)
+  window.set_span(39)
+  expect window.size() == 0 and window.total() == "-" and window.clock() == 50
+  expect window.push(11, "m") fails Late {}
+  window.push(12, "m")
+  expect window.total() == "m"
+}
+
+test "a push is refused as full by the new span" {
+  var window = texts(2, 10)
+  window.push(0, "a")
+  window.push(1, "b")
+  window.set_span(20)
+  expect window.push(10, "c") fails Full {}
+  expect window.total() == "ab" and window.clock() == 1
+  window.set_span(1)
+  expect window.total() == "b"
+  window.push(1, "c")
+  expect window.total() == "bc"
+}
+
+test "setting the least and the greatest spans doesn't overflow" {
+  var window = texts(4, 1)
+  window.push(Int.min_value(), "a")
+  window.set_span(Int.max_value())
+  window.push(-2, "b")
+  expect window.total() == "ab"
+  window.set_span(1)
+  expect window.total() == "b"
+}
+
+test "a shorter span leaves the window behind only if more than four readings expire" {
+  var four_expire = twelve_letters(), five_expire = twelve_letters()
+  four_expire.set_span(8)
+  expect four_expire.total() == "efghijkl"
+
+  five_expire.set_span(7)
+  expect five_expire.span() == 7 and five_expire.size() == 8
+  expect five_expire.total() fails Behind {}
+  five_expire.advance(11)
+  expect five_expire.total() == "fghijkl"
+}
+
+test "a longer span doesn't revive an expired reading that's still held" {
+  var window = twelve_letters()
+  if each(true, false) { window.set_span(2) } else { window.advance(109) }
+  window.set_span(1000)
+  expect window.size() == 4
+  expect window.total() fails Behind {}
+
+  // Now i and j are within both spans, so they wait for an advance.
+  window.set_span(500)
+  expect window.size() == 4
+  expect window.total() fails Behind {}
+  window.advance(11)
+  expect window.total() == "kl"
+}
+
+test "a longer span takes a reading that was late, and keeps it" {
+  var window = texts(8, 10)
+  window.push(5, "a")
+  window.advance(50)
+  time = each(5, 20)
+  expect window.push(time, "b") fails Late {}
+  window.set_span(100)
+  expect window.push(4, "b") fails Late {}
+  window.push(time, "b")
+  window.advance(51)
+  expect window.total() == "b"
+}
+
 expect "{Late {}}" == "the reading is late" and "{Behind {}}" == "the window is behind"
 
 // The ticket's rules, on a plain list.
