@@ -58,8 +58,7 @@ test "a full window takes a reading only if its time frees a slot" {
 }
 
 test "after a stall, each call drops four readings, and there's no total until it has caught up" {
-  var window = texts(12, 100)
-  for time, letter in "abcdefghijkl".char_list() { window.push(time, "{letter}") }
+  var window = twelve_letters()
   window.push(109, "m")
   expect window.size() == 9 and window.oldest_time() == 4 and window.newest_time() == 109
   expect window.is_behind()
@@ -207,37 +206,56 @@ test "a longer span takes a reading that was late, and keeps it" {
 
 expect "{Late {}}" == "the reading is late" and "{Behind {}}" == "the window is behind"
 
-// The ticket's rules, on a plain list.
+data Reading { time: Int, value: Text, has_expired: Bool = false }
+
+// The tickets' rules, on a plain list.
 data Model {
   capacity: Int,
   span: Int,
-  held: List<(Int, Text)> = [],
+  held: List<Reading> = [],
   clock: Int? = none,
   last_accepted: Int? = none,
 }
 
-fn Model.has_expired(self, time: Int) -> Bool {
-  @clock is some(clock) and i128(time) + @span <= clock
+fn Model.is_outside(self, time: Int, span: Int) -> Bool {
+  @clock is some(clock) and i128(time) + span <= clock
 }
 
-fn Model.expired(self) -> Int { @held.count(((time, _)) => @has_expired(time)) }
+fn Model.expired(self) -> Int { @held.count(reading => reading.has_expired) }
+
+fn Model.mark_expired(edit self) {
+  for at in 0..@held.size {
+    if @is_outside(@held[at].time, @span) { @held[at].has_expired = true }
+  }
+}
+
+fn Model.drop_some_of(edit self, oldest: Int) {
+  @held.remove_range(0, if oldest == @held.size { oldest } else { min(oldest, 4) })
+}
 
 fn Model.advance(edit self, time: Int) {
   if not (@clock is some(clock) and clock > time) { @clock = time }
-  expired = @expired()
-  @held.remove_range(0, if expired == @held.size { expired } else { min(expired, 4) })
+  @mark_expired()
+  @drop_some_of(@expired())
+}
+
+fn Model.set_span(edit self, span: Int) {
+  outside = @held.count(held => @is_outside(held.time, @span) or @is_outside(held.time, span))
+  @span = span
+  @mark_expired()
+  @drop_some_of(outside)
 }
 
 type Outcome = accepted | late | full
 
 fn Model.push(edit self, time: Int, value: Text) -> Outcome {
-  if (@last_accepted is some(last) and time < last) or @has_expired(time) { return :late }
+  if (@last_accepted is some(last) and time < last) or @is_outside(time, @span) { return :late }
 
   var advanced = self
   advanced.advance(time)
   if advanced.held.size == @capacity { return :full }
   self = advanced
-  @held.push((time, value))
+  @held.push(Reading { time, value })
   @last_accepted = time
   :accepted
 }
@@ -270,6 +288,12 @@ fn Pair.advance(edit self, time: Int) {
   @compare()
 }
 
+fn Pair.set_span(edit self, span: Span) {
+  @model.set_span(span)
+  @window.set_span(span)
+  @compare()
+}
+
 fn Pair.pop(edit self) {
   if @model.held.is_empty() {
     before = @window
@@ -284,7 +308,7 @@ fn Pair.pop(edit self) {
 }
 
 fn Pair.compare(self) {
-  times = @model.held.map(((time, _)) => time)
+  times = @model.held.map(reading => reading.time)
   expect @window.size() == times.size and @window.clock() == @model.clock
   expect @window.oldest_time() == times.first() and @window.newest_time() == times.last()
   expect @window.capacity() == @model.capacity and @window.span() == @model.span
@@ -292,12 +316,12 @@ fn Pair.compare(self) {
   if @model.expired() > 0 {
     expect @window.total() fails Behind {}
   } else {
-    values = @model.held.map(((_, value)) => value)
+    values = @model.held.map(reading => reading.value)
     expect @window.total() == if values.is_empty() { "-" } else { values.join("") }
   }
 }
 
-type TimedStep = push(Int) | advance(Int) | pop
+type TimedStep = push(Int) | advance(Int) | set_span(Span) | pop
 type FewSlots = Int where 1 <= it <= 12
 
 test "any times and span agree with a plain list" (
@@ -310,6 +334,7 @@ test "any times and span agree with a plain list" (
     match step {
       :push(time) => pair.push(time)
       :advance(time) => pair.advance(time)
+      :set_span(new_span) => pair.set_span(new_span)
       :pop => pair.pop()
     }
   }
@@ -333,4 +358,28 @@ test "a sensor that jitters and stalls agrees with a plain list" {
   }
 
   expect (times_behind > 0) == (capacity > 5)
+}
+
+test "a span that keeps changing agrees with a plain list, even while the window is behind" {
+  (capacity, longest) = each((1, 3), (2, 10), (30, 30), (60, 100))
+  var pair = Pair.new(capacity, longest), rng = random.new(capacity), grown_while_behind = 0
+  var now = each(Int.min_value() + longest, -500, Int.max_value() - 3000 * longest)
+  for _ in 0..3000 {
+    now += if rng.below(50) == 0 { rng.below(longest) } else { rng.below(2) }
+    match rng.below(20) {
+      0 => pair.pop()
+      1 => pair.advance(now)
+      2 => pair.push(now - rng.below(longest))
+      3 => {
+        for _ in 0..=rng.below(3) {
+          span = 1 + rng.below(longest)
+          grown_while_behind += Int(span > pair.window.span() and pair.window.is_behind())
+          pair.set_span(span)
+        }
+      }
+      else => pair.push(now)
+    }
+  }
+
+  expect (grown_while_behind > 0) == (capacity > 5)
 }
