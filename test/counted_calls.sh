@@ -51,9 +51,24 @@ fn stall_and_catch_up(readings: Int, stall: Int) {
   }
 }
 
+fn shorten_and_restore(readings: Int) {
+  trace("@timed_new")
+  var window = TimedWindow<Int>.new(40, 100, 0, larger)
+  for time in 0..readings {
+    trace("@timed_push")
+    window.push(time, time)
+  }
+
+  for span in [30, 10, 2, 1, 100] {
+    trace("@set_span")
+    window.set_span(span)
+  }
+}
+
 fn main() {
   for readings in 1..=40 {
     for stall in [0, 5, 30, 1000] { stall_and_catch_up(readings, stall) }
+    shorten_and_restore(readings)
   }
 
   for capacity in [1, 2, 3, 9, 200] {
@@ -87,10 +102,10 @@ sed -n 's/.*@\([a-z_]*\)"*$/\1/p' trace.txt | awk '
     found = sprintf("new %d, push %d, pop %d, slide %d, total %d",
       most["new"], most["push"], most["pop"], most["slide"], most["total"])
     print "The most calls of the operation: " found
-    timed = sprintf("new %d, push %d, advance %d, pop %d, total %d, is_behind %d",
+    timed = sprintf("new %d, push %d, advance %d, pop %d, total %d, is_behind %d, set_span %d",
       most["timed_new"], most["timed_push"], most["advance"], most["timed_pop"],
-      most["timed_total"], most["is_behind"])
+      most["timed_total"], most["is_behind"], most["set_span"])
     print "And from a timed window: " timed
     exit found != "new 0, push 3, pop 1, slide 3, total 1" ||
-      timed != "new 0, push 7, advance 4, pop 1, total 1, is_behind 0"
+      timed != "new 0, push 7, advance 4, pop 1, total 1, is_behind 0, set_span 4"
   }'

@@ -87,10 +87,34 @@ fn check_long_stalls() {
   }
 }
 
+// Pushes a one at each time, and sets the span in every cycle: first long, then short, then long.
+// With no advances, it catches up by eight readings in each cycle, while one more expires.
+fn check_changing_span(edit window: TimedWindow<Int>) {
+  claim never allocates
+  claim never frees
+
+  for time in 0..6_000_000 {
+    window.push(time, 1)
+    window.set_span(if 2_000_000 <= time < 3_000_000 { 200_000 } else { 2_000_000 })
+    expected = match time {
+      0..=1_999_999 => time + 1
+      2_000_000..=2_257_142 => -1
+      2_257_143..=3_000_000 => 200_000
+      else => min(time - 2_800_000, 2_000_000)
+    }
+
+    total = window.total() catch _ { -1 }
+    if total != expected { fail WrongTotal { step: time } }
+  }
+}
+
 fn main() {
   check_five_million_readings()
   check_five_million_timed_readings()
   check_long_stalls()
+
+  var timed = TimedWindow<Int>.new(2_000_000, 2_000_000, 0, add)
+  check_changing_span(edit timed)
 
   var window = Window<Run?>.new(3_000_000, none, join)
   check_every_call(edit window)

@@ -65,6 +65,25 @@ fn slow_timed_calls() -> Set<Int> {
   slow
 }
 
+// Sets a full window's span over and over. The first time leaves only its newest reading alive, and
+// after that the span is long and short in turn, until the window has caught up.
+fn slow_span_calls() -> Set<Int> {
+  var window = TimedWindow<Int>.new(capacity, capacity, 0, larger), slow = Set<Int>()
+  for time in 0..capacity { window.push(time, capacity - time) }
+
+  calls = capacity / 4
+  for call in 1..=calls {
+    start = Clock.monotonic()
+    window.set_span(if call % 2 == 1 { 1 } else { capacity })
+    total = window.total() catch _ { -1 }
+    if Clock.monotonic() - start > limit { slow.add(call) }
+
+    if total != if call < calls { -1 } else { 1 } { panic("only the newest is ever in a total") }
+  }
+
+  slow
+}
+
 fn check(find_slow: fn() -> Set<Int> fails Empty | Full | Late) {
   var always_slow = find_slow()
   for _ in 1..runs {
@@ -78,4 +97,5 @@ fn check(find_slow: fn() -> Set<Int> fails Empty | Full | Late) {
 fn main() {
   check(() => slow_calls())
   check(() => slow_timed_calls())
+  check(() => slow_span_calls())
 }
