@@ -7,8 +7,13 @@ pub spec fn is_expired(time: Int, clock: Int, span: Int) -> Bool { time + span <
 pub spec fn drop_count(times: [Int], cutoff: Int) -> Int {
   claim 0 <= result <= times.size
 
-  expired = times.find_where(time => time >= cutoff) else return times.size
-  min(expired, 4)
+  expired = count_before(times, cutoff)
+  if expired == times.size { expired } else { min(expired, 4) }
+}
+
+// How many of the oldest readings are before the cutoff.
+pub spec fn count_before(times: [Int], cutoff: Int) -> Int {
+  times.find_where(time => time >= cutoff) else times.size
 }
 
 pub spec fn is_in_order(times: [Int]) -> Bool {

@@ -1,5 +1,5 @@
 // This file is only here for its claims, which need several calls or a particular operation.
-import ./expiry { drop_count, is_expired }
+import ./expiry { count_before, is_expired }
 import ./stacks { Stacks }
 import ./steady { Window, TimedWindow, Capacity, Span, Behind, Empty, Full, Late }
 import ./totals { in_order, is_associative, is_total_of, total_is_in_order }

@@ -2,7 +2,7 @@
 
 part of proved
 
-pub type TimedCall = push(Int, Int) | advance(Int) | pop
+pub type TimedCall = push(Int, Int) | advance(Int) | set_span(Span) | pop
 
 // A timed window as plain lists. Each accepted reading is held, popped or dropped.
 spec data PlainTimed {
@@ -11,31 +11,53 @@ spec data PlainTimed {
   dropped_times: List<Int>,
   clock: Int?,
   last_accepted: Int?,
+  span: Int,
+  shortest_span: Int,
+
+  // How many of the oldest held readings have expired. It only falls as they leave.
+  expired: Int,
 }
 
-spec fn PlainTimed.advanced(self, time: Int, span: Int) -> PlainTimed {
-  require @times.size == @values.size
-
-  clock = max(@clock else time, time)
-  dropped = drop_count(@times, clock - span + 1)
-  PlainTimed {
-    times: @times[dropped..],
-    values: @values[dropped..],
-    dropped_times: @dropped_times + @times[..dropped],
-    clock,
-    last_accepted: @last_accepted,
-  }
+spec fn PlainTimed.is_valid(self) -> Bool {
+  0 <= @expired <= @times.size and @times.size == @values.size
 }
 
-spec fn PlainTimed.has_expired(self, time: Int, span: Int) -> Bool {
+spec fn PlainTimed.is_outside(self, time: Int, span: Int) -> Bool {
   @clock is some(clock) and is_expired(time, clock, span)
 }
 
-spec fn plain_timed(capacity: Capacity, span: Span, calls: [TimedCall]) -> PlainTimed {
-  claim result.times.size == result.values.size
+spec fn PlainTimed.count_outside(self, span: Int) -> Int {
+  clock = @clock else return 0
+  count_before(@times, clock - span + 1)
+}
 
-  // No reading is lost before its time.
-  claim every time in result.dropped_times { result.has_expired(time, span) }
+// Expires this many of the oldest readings, and drops those of them that one call can.
+spec fn PlainTimed.expiring(self, count: Int) -> PlainTimed {
+  require @is_valid(), 0 <= count <= @times.size
+
+  dropped = if count == @times.size { count } else { min(count, 4) }
+  PlainTimed {
+    ..self,
+    times: @times[dropped..],
+    values: @values[dropped..],
+    dropped_times: @dropped_times + @times[..dropped],
+    expired: max(@expired, count) - dropped,
+  }
+}
+
+spec fn PlainTimed.advanced(self, time: Int) -> PlainTimed {
+  require @is_valid()
+
+  later = PlainTimed { ..self, clock: max(@clock else time, time) }
+  later.expiring(max(@expired, later.count_outside(@span)))
+}
+
+spec fn plain_timed(capacity: Capacity, span: Span, calls: [TimedCall]) -> PlainTimed {
+  claim result.is_valid() and result.shortest_span <= result.span
+
+  // No reading is lost before its time, or expires before it.
+  claim every time in result.dropped_times { result.is_outside(time, result.shortest_span) }
+  claim every at in 0..result.expired { result.is_outside(result.times[at], result.shortest_span) }
 
   last = calls.last() else return PlainTimed {
     times: [],
@@ -43,16 +65,28 @@ spec fn plain_timed(capacity: Capacity, span: Span, calls: [TimedCall]) -> Plain
     dropped_times: [],
     clock: none,
     last_accepted: none,
+    span,
+    shortest_span: span,
+    expired: 0,
   }
 
   plain = plain_timed(capacity, span, calls[..calls.size - 1])
   match last {
-    :advance(time) => plain.advanced(time, span)
+    :advance(time) => plain.advanced(time)
+    :set_span(new_span) => {
+      next = plain.expiring(plain.count_outside(min(plain.span, new_span)))
+      PlainTimed { ..next, span: new_span, shortest_span: min(plain.shortest_span, new_span) }
+    }
     :pop if plain.times.size == 0 => plain
-    :pop => PlainTimed { ..plain, times: plain.times[1..], values: plain.values[1..] }
+    :pop => PlainTimed {
+      ..plain,
+      times: plain.times[1..],
+      values: plain.values[1..],
+      expired: max(plain.expired - 1, 0),
+    }
     :push(time, value) => {
-      is_late = time < (plain.last_accepted else time) or plain.has_expired(time, span)
-      next = plain.advanced(time, span)
+      is_late = time < (plain.last_accepted else time) or plain.is_outside(time, plain.span)
+      next = plain.advanced(time)
       if is_late or next.times.size == capacity { return plain }
       PlainTimed {
         ..next,
@@ -76,7 +110,8 @@ pub fn timed_total_after(
   spec values = plain.values
 
   // A total is never stale, and is never held back without a reason.
-  claim (result is none) == any time in plain.times { plain.has_expired(time, span) }
+  claim (result is none) == (plain.expired > 0)
+  claim result is none or every time in plain.times { not plain.is_outside(time, plain.span) }
   claim if result is some(total) {
     if values.size == 0 { total == empty_total } else { is_total_of(total, values, combine) }
   }
@@ -85,13 +120,30 @@ pub fn timed_total_after(
   for done, call in calls {
     invariant agrees(window, plain_timed(capacity, span, calls[..done]))
 
+    spec before = plain_timed(capacity, span, calls[..done])
+    spec after = plain_timed(capacity, span, calls[..done + 1])
     match call {
-      :push(time, value) => window.push(time, value) catch _ {}
-      :advance(time) => window.advance(time)
-      :pop => window.pop() catch _ {}
+      :push(time, value) => {
+        window.push(time, value) catch _ {}
+        prove agrees(window, after)
+      }
+      :advance(time) => {
+        window.advance(time)
+        prove agrees(window, before.advanced(time))
+        prove agrees(window, after)
+      }
+      :set_span(new_span) => {
+        window.set_span(new_span)
+        prove agrees(window, after)
+      }
+      :pop => {
+        window.pop() catch _ {}
+        prove agrees(window, after)
+      }
     }
   }
 
+  prove if plain.expired > 0 { window.has_expired(plain.times[0]) }
   total = window.total() catch _ { return none }
   total
 }
@@ -100,6 +152,8 @@ spec fn agrees(window: TimedWindow<Int>, plain: PlainTimed) -> Bool {
   window.holds(plain.times, plain.values)
     and window.clock() == plain.clock
     and window.last_accepted() == (plain.last_accepted else Int.min_value())
+    and window.span() == plain.span
+    and every at, time in plain.times { window.has_expired(time) == (at < plain.expired) }
 }
 
 pub fn new_timed_window(
@@ -130,6 +184,31 @@ pub fn advance_timed(edit window: TimedWindow<Sample>, time: Int) {
   window.advance(time)
 }
 
+pub fn set_timed_span(edit window: TimedWindow<Sample>, span: Span) {
+  // Only the oldest readings go, and none that's within both spans. None that had expired revives.
+  claim every times: List<Int> {
+    lost = old window.size() - window.size()
+    every values: List<Sample> {
+      if (old window).holds(times, values) {
+        window.holds(times[lost..], values[lost..])
+          and every time in times[..lost] {
+            window.clock() is some(clock)
+              and (is_expired(time, clock, old window.span()) or is_expired(time, clock, span))
+          }
+          and every time in times[lost..] {
+            if (old window).has_expired(time) { window.has_expired(time) }
+          }
+      }
+    }
+  }
+
+  claim operation.calls.size <= 4
+  claim never panics
+  claim terminates
+
+  window.set_span(span)
+}
+
 pub fn pop_timed(edit window: TimedWindow<Sample>) fails Empty {
   claim operation.calls.size <= 1
   claim if fails { operation never called }
@@ -152,8 +231,7 @@ pub fn timed_queries(window: TimedWindow<Sample>) -> (Size, Int?, Int?, Bool) {
   claim every times: List<Int> {
     every values: List<Sample> {
       if window.holds(times, values) {
-        is_behind = window.clock() is some(clock)
-          and any time in times { is_expired(time, clock, window.span()) }
+        is_behind = window.clock() is not none and any time in times { window.has_expired(time) }
         result == (times.size, times.first(), times.last(), is_behind)
       }
     }

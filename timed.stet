@@ -32,6 +32,11 @@ pub spec fn TimedWindow.holds(self, times: [Int], values: [T]) -> Bool {
 // A push with a time before this is late.
 pub spec fn TimedWindow.last_accepted(self) -> Int { @last_time }
 
+// Whether a held reading with this time has expired, by this span or an earlier one.
+pub spec fn TimedWindow.has_expired(self, time: Int) -> Bool {
+  time < @expired_before or (@clock is some(clock) and is_expired(time, clock, @span))
+}
+
 spec fn TimedWindow.has_times(self, times: [Int]) -> Bool {
   times.size == @size()
     and is_in_order(times)
@@ -60,6 +65,7 @@ pub inline fn TimedWindow.new(
 ) -> TimedWindow<T> {
   claim result.holds([], []) and result.capacity() == capacity and result.span() == span
   claim result.clock() is none and result.last_accepted() == Int.min_value()
+  claim result.expired_before == Int.min_value()
 
   window = Window.new(capacity, empty_total, combine)
   TimedWindow { window, span, times: written_list(capacity, 0) }
@@ -91,6 +97,7 @@ pub inline fn TimedWindow.advance(edit self, time: Int) {
 
   claim @clock == clock and @last_time == old @last_time
   claim @capacity() == old @capacity() and @span == old @span
+  claim @expired_before == old @expired_before
   claim apply.calls.size <= 4
   claim every times: List<Int> {
     dropped = drop_count(times, @cutoff(clock))
@@ -110,6 +117,29 @@ pub inline fn TimedWindow.advance(edit self, time: Int) {
 // Changes the span at once. Held readings outside the old span or the new one have expired for
 // good, and are dropped as by an advance, so a much shorter span can leave the window behind.
 pub inline fn TimedWindow.set_span(edit self, span: Span) {
+  claim @span == span and @capacity() == old @capacity()
+  claim @clock == old @clock and @last_time == old @last_time
+  claim if @size() > 0 and @clock is some(clock) {
+    @expired_before == max(old @expired_before, clock - min(old @span, span) + 1)
+  }
+
+  claim if @clock is none { @expired_before == old @expired_before }
+  claim apply.calls.size <= 4
+  claim every times: List<Int> {
+    dropped = if @clock is some(clock) {
+      drop_count(times, clock - min(old @span, span) + 1)
+    } else {
+      0
+    }
+
+    if (old self).has_times(times) { @has_times(times[dropped..]) }
+  }
+
+  claim @size() <= old @size()
+  claim every values: List<T> {
+    if (old @window).holds(values) { @window.holds(values[old @size() - @size()..]) }
+  }
+
   shorter = min(@span, span)
   @span = span
   now = @clock else return
@@ -126,6 +156,7 @@ pub inline fn TimedWindow.push(edit self, time: Int, take value: T) fails Late |
   claim (fails Late) == is_late
   claim if fails { identical(self, old self) } else { @clock == clock and @last_time == time }
   claim @capacity() == old @capacity() and @span == old @span
+  claim @expired_before == old @expired_before
   claim apply.calls.size <= 7
   claim every times: List<Int> {
     dropped = drop_count(times, @cutoff(clock))
@@ -159,6 +190,7 @@ pub inline fn TimedWindow.pop(edit self) fails Empty {
   claim if fails { identical(self, old self) } else { @size() == old @size() - 1 }
   claim @clock == old @clock and @last_time == old @last_time
   claim @capacity() == old @capacity() and @span == old @span
+  claim @expired_before == old @expired_before
   claim apply.calls.size <= 1
   claim every times: List<Int> {
     if succeeds and (old self).has_times(times) { @has_times(times[1..]) }
