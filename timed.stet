@@ -234,6 +234,7 @@ inline fn TimedWindow.drop_before(edit self, cutoff: Int) {
       }
     }
 
+    // The values leave in step with their times.
     invariant every values: List<T> {
       if (old @window).holds(values) { @window.holds(values[dropped..]) }
     }
