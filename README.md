@@ -63,15 +63,43 @@ A loop that can't spare the time can make a few of those calls in each cycle, an
 | `TimedWindow<T>.new(capacity, span, empty_total, combine)` | Makes an empty window with no clock. The span is at least 1. It writes the ring now, and a time for each slot. | 0 |
 | `advance(time)` | Moves the clock on, unless the time is earlier. If every held reading has expired, it drops them all. Otherwise it drops the oldest four, or all that have expired if that's fewer. | At most 4 |
 | `push(time, value)` | Advances, and adds the newest reading, or fails with `Late` or `Full`. | At most 7 |
+| `set_span(span)` | Changes the span at once, to any that's at least 1. It's never refused, and leaves the clock and the capacity alone. If every held reading is outside the old span or the new one, it drops them all. Otherwise it drops the oldest four, or all that are outside if that's fewer. | At most 4 |
 | `pop()` | Drops the oldest held reading, expired or not, or fails with `Empty`. | At most 1 |
 | `total()` | Returns the held readings combined from oldest to newest, or fails with `Behind` while an expired one is held. | At most 1 |
 | `is_behind()` | Says whether an expired reading is held. | 0 |
-| `size()`, `capacity()`, `span()` | Say how many readings are held, and how it was set up. | 0 |
+| `size()`, `capacity()`, `span()` | Say how many readings are held, how many can be, and what the span is now. | 0 |
 | `clock()`, `oldest_time()`, `newest_time()` | Return the clock, and the times of the oldest and newest held readings, or none. | 0 |
 
-- A push is `Late` if its time is before the last accepted reading's, even one that has left, or has already expired. Any other time is fine, even one before the clock, and equal times combine in the order pushed.
+- A push is `Late` if its time is before the last accepted reading's, even one that has left, or has already expired by the span as it is now. Any other time is fine, even one before the clock, and equal times combine in the order pushed.
 - Otherwise it's `Full` if every slot is taken, and advancing to its time would free none. A refused push doesn't advance.
 - What's said above about your operation and values applies here too. An expired reading is still a neighbor until it's dropped, so while the window is behind, your operation can be given a run that's longer than the span.
+
+### Changing the span
+You can set the span before there's a clock, and as often as every cycle.
+
+```stet
+import local/steady { TimedWindow }
+
+fn add(older: Int, newer: Int) -> Int { older + newer }
+
+fn main() {
+  var recent = TimedWindow<Int>.new(1000, 1000, 0, add)
+  for time in 1..=1000 { recent.push(time, 1) }
+
+  // Keep just the last 100 ms. That expires 900 readings, so catch up as after a stall.
+  recent.set_span(100)
+  while recent.is_behind() { recent.advance(1000) }
+  Console.print("{recent.total()}")  // This prints 100.
+
+  // Go back to a second. The window grows as new readings come.
+  recent.set_span(1000)
+  for time in 1001..=1050 { recent.push(time, 1) }
+  Console.print("{recent.total()}")  // This prints 150.
+}
+```
+
+- **A much shorter span leaves the window behind.** Setting the span takes constant time, like every call. So if more than four held readings have expired, but not all, the total is `Behind` until the rest are dropped. Above, that takes 224 advances. A loop at 1 kHz that only pushed would go without a total for about 300 ms.
+- A longer span brings nothing back. A reading that has expired stays expired, even if it's still held, and the window is behind until it's dropped.
 
 ## The demo
 demo/ simulates a camera gimbal, which composes its latest thousand rotations after each of five million readings. That takes about a second. It prints some of the results, and how far each is from the camera's true turn. Its quaternions come from extra/space, which the package itself doesn't need.
@@ -94,7 +122,7 @@ bench/main.stet times a slide and a query of rotations, against the classic queu
 
 Those are from one x86-64 machine, with a clock that counts microseconds. Each step is taken at its best of five runs, to leave out the system's interruptions.
 
-bench/load.stet times five control loops of 100 million calls, each of which reads the total after every call.
+bench/load.stet times control loops of 100 million calls, each of which reads the total after every call. These five use a `Window`, and four more push to a `TimedWindow`.
 
     stet build bench/load.stet -o tmp/load && tmp/load
 
@@ -117,12 +145,13 @@ These hold for every capacity and every sequence of calls. For a `Window`:
 - The limits in the table hold. The proof counts the calls of the operation itself, from wherever they're made.
 - No index is ever outside the ring, and no call panics unless your operation does. None of that is left to a check at run time. A push, a pop, a slide or a query always ends, if your operation does.
 
-For a `TimedWindow`, with any span and any times:
-- It holds the readings, and has the clock, that plain lists would after the same calls, by the rules above. `size`, `oldest_time` and `newest_time` agree with those lists. The capacity and the span never change.
+For a `TimedWindow`, with any times and any changes of span:
+- It holds the readings, and has the clock, that plain lists would after the same calls, by the rules above. `size`, `oldest_time` and `newest_time` agree with those lists. The capacity never changes, and the span is the last one that you gave.
 - A reading only leaves by a pop, or after it has expired. The total is `Behind`, and `is_behind` is true, exactly when a held reading has expired. Otherwise the total is the held readings combined from oldest to newest, each once, or `empty_total` if there are none. So it's never stale.
+- Setting the span never loses or reorders a held reading that's within both the old span and the new one, and never revives one that has expired.
 - A push is refused as late or as full, and a pop as empty, exactly when the rules say. A refusal changes nothing, not even the clock, and doesn't call the operation.
-- The limits in its table hold, however far the clock jumps.
-- No time overflows, and no call panics unless your operation does. An advance, a push, a pop, a total and the loop that catches up always end, if your operation does.
+- The limits in its table hold, however far the clock jumps or the span shrinks.
+- No time overflows, and no call panics unless your operation does. An advance, a push, a pop, a change of span, a total and the loop that catches up always end, if your operation does.
 
 The claims about one call are in steady.stet and timed.stet, and those about several calls or a particular operation are in proved.stet and proved_timed.stet. totals.stet defines a total, and expiry.stet what an advance drops.
 
@@ -135,16 +164,17 @@ The claims about one call are in steady.stet and timed.stet, and those about sev
 If a proof of your own relies on a call's claims, Stet proves them again for your type. For `slide`, that takes some seconds the first time.
 
 ### Allocation
-The compiler checks that the gimbal's two loops never allocate or free memory, and nor do the loops in test/full_size.stet that push, slide or advance, pop and query each kind of window. It checks the same of the stacks with `max` on Ints. To have it checked for your values and operation, write `claim never allocates` on your own loop.
+The compiler checks that the gimbal's two loops never allocate or free memory, and nor do the loops in test/full_size.stet that push, slide or advance, pop and query each kind of window, and set a timed one's span. It checks the same of the stacks with `max` on Ints. To have it checked for your values and operation, write `claim never allocates` on your own loop.
 
 ## What's only tested
 - The gimbal's totals, of a thousand rotations in F64, are right to within 10⁻¹² radians. The tests compare its first 2,200 totals with composing the readings in order, and all five million with its true turn. A larger window rounds more. The timed run is held to the same bound, against composing in order at every 300th reading of its first 42 seconds, and against the true turn of its readings for all five million.
 - On Linux, a new ring takes no page faults as it fills, even if `empty_total` is zero or `none`. Nor do a timed window's times.
-- No call is slow. In a window of two million Ints, every push, pop and slide, with a query after it, takes under 100 µs in at least one of five runs. So does every push and advance of a timed window of that size, through stalls that expire nearly all or all of it. None of those calls has recursion, and the only loop is an advance's, of four passes at most. Finer times are only measured, by bench/.
+- No call is slow. In a window of two million Ints, every push, pop and slide, with a query after it, takes under 100 µs in at least one of five runs. So does every push and advance of a timed window of that size, through stalls that expire nearly all or all of it, and every change of its span between two million and 1. None of those calls has recursion, and the only loop is the one that drops expired readings, of four passes at most. Finer times are only measured, by bench/.
 
 Tests also try what's proved, on other types and in built programs:
 - generated calls, and long runs of slides, against a plain list of texts;
 - a push, a pop and a slide from every layout that a ring of up to 20 slots can reach, and long runs on larger rings, where every call of the operation is counted, and has to join neighbors that are still in the window;
 - every total of a window of three million values, as it fills, slides and drains;
-- a timed window against a plain list, with generated calls and with a sensor that jitters and stalls, at both ends of the range of times;
+- a timed window against a plain list, with generated calls, a sensor that jitters and stalls, and a span that keeps changing, at both ends of the range of times;
+- every total of a timed window of two million, whose span is set in each of six million cycles;
 - from a project that imports the package, the calls that its operation really gets, and that it can say `must not panic`.
