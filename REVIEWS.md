@@ -1,0 +1,23 @@
+# Reviews
+
+## 2027-01-06, after `set_span` (015a17e)
+I found no bug.
+
+### What I tried
+The callers were separate projects that import the package.
+- 100 million random calls of timed windows of 1 to 130 slots, against a plain list of my own. They mixed pushes, pops, advances and changes of span, with many ties, stalls, earlier times, spans from 1 to the largest Int, and both ends of the range of times. Every total, query and refusal agreed, and the operation was only given neighbors.
+- 50,000 runs of pushes, pops and slides on windows that count, with known totals.
+- 50 million readings, all but one at the same time. Setting the span to 1 took about 1 µs, and catching up gave the right total in 0.2 s.
+- Infinities that then leave the window, and a copy of a window, which keeps its own span.
+- Seven timed loops that never set the span, built before and after the ticket. Each gave the same checksum, and none was slower.
+- The README's three examples, which print what it says and can be released, and the demo.
+- Five slips planted in a copy. The proofs refused four. The fifth gave the operation an unused slot's value and threw the answer away. Only the tests caught that, so it belongs under the README's "only tested".
+
+### For the owner to decide
+The README or NOTES.md names each of these, but each could hurt a user. Worst first:
+1. **Should a shorter span leave the loop without a total?** With capacity 8 and span 10, push a to f at times 0 to 5, and set the span to 1. The ticket asks for "f", with no push or advance. The total is `Behind` until an advance. The ticket's own switch, from 1,000 to 100 with a reading at each time, has no total for 224 advances or 299 pushes. The ticket conflicts here with the rule that every call takes constant time (NOTES.md, question 1).
+2. **Should going straight back to the longer span give a total?** Push a 1 at each time from 1 to 1,000 with span 1,000, and set the span to 100 and then to 1,000. The window holds 992 readings, all within the span, but is `Behind` for 223 pushes. Setting the span to 1,000 again, however often, drops no more (NOTES.md, question 2).
+3. **Should expired readings be able to overflow a sum?** With a plain sum of u8s, capacity 32 and span 100, push 10 at each time from 0 to 19. Set the span to 2, push 240 at 20, and catch up. The unexpired readings never add up to more than 250, but the sum panics, since 240 is combined with expired ones. So a sum has to be sized by the capacity, and not by the span.
+4. **Should a span of 0 stop a running loop?** `set_span` panics on a computed 0, and a literal 0 doesn't compile. The ticket rules that span out, but one that's worked out in each cycle could round down to it.
+
+Two gaps that the owner has already accepted are still as the README says: the i8 sum of -100, 100 and 100 panics, and 20,000 joined texts take about 660 MB.
