@@ -138,28 +138,29 @@ Most of a rotation's time is your operation, which a slide and a total call four
 
 ## What's proved
 These hold for every capacity and every sequence of calls. For a `Window`:
-- The total is the window's values combined from oldest to newest, each once, with the parentheses placed somewhere. So no value that has left is part of it, and nor is `empty_total`, which is just what an empty window returns. This asks nothing of the operation, so it holds for rotations too.
+- The total is the window's values combined from oldest to newest, each once, in some grouping, such as (ab)c or a(bc). So no value that has left is part of it, and nor is `empty_total`, which is just what an empty window returns. This asks nothing of the operation, so it holds for rotations too.
 - If the operation is associative, the total is exactly what you'd get by combining the values one at a time.
 - The window's values are the ones that a plain list would hold after the same pushes, pops and slides, and `size`, `is_empty` and `is_full` agree with that list. The capacity never changes.
 - A push is refused exactly when the window is full, and a pop exactly when it's empty. A refusal changes nothing, and doesn't call the operation.
-- The limits in the table hold. The proof counts the calls of the operation itself, from wherever they're made.
+- A push or a slide calls your operation at most 3 times, a pop or a total at most once, and nothing else calls it.
 - No index is ever outside the ring, and no call panics unless your operation does. None of that is left to a check at run time. A push, a pop, a slide or a query always ends, if your operation does.
 
 For a `TimedWindow`, with any times and any changes of span:
-- It holds the readings, and has the clock, that plain lists would after the same calls, by the rules above. `size`, `oldest_time` and `newest_time` agree with those lists. The capacity never changes, and the span is the last one that you gave.
+- Its readings and its clock follow the rules in "A window by time", and `size`, `oldest_time` and `newest_time` describe the readings that it holds. The capacity never changes, and the span is the last one that you gave.
 - A reading only leaves by a pop, or after it has expired. The total is `Behind`, and `is_behind` is true, exactly when a held reading has expired. Otherwise the total is the held readings combined from oldest to newest, each once, or `empty_total` if there are none. So it's never stale.
 - Setting the span never loses or reorders a held reading that's within both the old span and the new one, and never revives one that has expired.
 - A push is refused as late or as full, and a pop as empty, exactly when the rules say. A refusal changes nothing, not even the clock, and doesn't call the operation.
-- The limits in its table hold, however far the clock jumps or the span shrinks.
+- A push calls your operation at most 7 times, an advance or a change of span at most 4, and a pop or a total at most once, however far the clock jumps or the span shrinks. Nothing else calls it.
 - No time overflows, and no call panics unless your operation does. An advance, a push, a pop, a change of span, a total and the loop that catches up always end, if your operation does.
 
 The claims about one call are in steady.stet and timed.stet, and those about several calls or a particular operation are in proved.stet and proved_timed.stet. totals.stet defines a total, and expiry.stet what an advance drops.
 
 ### Where the proofs stop
-- A proof is checked for particular types. The total is proved for Ints with any operation, and each call's effect on the contents also for the rotations and the other types that this project uses it with. The limits on calls, and that calls end and don't panic, are proved for one type and one operation. A window can't look inside a value, so it does the same with yours, but that step is an argument and not a proof.
+- A proof is checked for particular types. The total is proved for Ints with any operation. The limits on calls of the operation, and that calls end and don't panic, are proved for one type and one operation. A window can't look inside a value, so it does the same with yours, but that step is an argument and not a proof.
 - Nothing checks that your operation is associative. What's proved of the total assumes that the operation returns.
-- How far rounding can move a total isn't proved, and nor is anything about time.
-- `new` can run out of memory. If your code doesn't show that the capacity or the span is at least 1, that's checked at run time.
+- How far rounding can move a total isn't proved, and nor is how long a call takes.
+- The proofs assume that memory doesn't run out. It can in `new`, or later if your values or your operation allocate.
+- A capacity or a span below 1 is a compile error if the compiler can see it, and otherwise a panic. That goes for `set_span` too.
 
 If a proof of your own relies on a call's claims, Stet proves them again for your type. For `slide`, that takes some seconds the first time.
 
@@ -167,13 +168,14 @@ If a proof of your own relies on a call's claims, Stet proves them again for you
 The compiler checks that the gimbal's two loops never allocate or free memory, and nor do the loops in test/full_size.stet that push, slide or advance, pop and query each kind of window, and set a timed one's span. It checks the same of the stacks with `max` on Ints. To have it checked for your values and operation, write `claim never allocates` on your own loop.
 
 ## What's only tested
+- Your operation is only given the totals of neighboring runs that the window holds, and never `empty_total` or a value that has left. That matters if it can overflow or panic. The proofs only cover the calls of it whose answers end up in a total.
 - The gimbal's totals, of a thousand rotations in F64, are right to within 10⁻¹² radians. The tests compare its first 2,200 totals with composing the readings in order, and all five million with its true turn. A larger window rounds more. The timed run is held to the same bound, against composing in order at every 300th reading of its first 42 seconds, and against the true turn of its readings for all five million.
 - On Linux, a new ring takes no page faults as it fills, even if `empty_total` is zero or `none`. Nor do a timed window's times.
 - No call is slow. In a window of two million Ints, every push, pop and slide, with a query after it, takes under 100 µs in at least one of five runs. So does every push and advance of a timed window of that size, through stalls that expire nearly all or all of it, and every change of its span between two million and 1. None of those calls has recursion, and the only loop is the one that drops expired readings, of four passes at most. Finer times are only measured, by bench/.
 
 Tests also try what's proved, on other types and in built programs:
 - generated calls, and long runs of slides, against a plain list of texts;
-- a push, a pop and a slide from every layout that a ring of up to 20 slots can reach, and long runs on larger rings, where every call of the operation is counted, and has to join neighbors that are still in the window;
+- a push, a pop and a slide from every layout that a ring of up to 20 slots can reach, and long runs on larger rings, where every call of the operation is counted;
 - every total of a window of three million values, as it fills, slides and drains;
 - a timed window against a plain list, with generated calls, a sensor that jitters and stalls, and a span that keeps changing, at both ends of the range of times;
 - every total of a timed window of two million, whose span is set in each of six million cycles;
