@@ -21,3 +21,24 @@ The README or NOTES.md names each of these, but each could hurt a user. Worst fi
 4. **Should a span of 0 stop a running loop?** `set_span` panics on a computed 0, and a literal 0 doesn't compile. The ticket rules that span out, but one that's worked out in each cycle could round down to it.
 
 Two gaps that the owner has already accepted are still as the README says: the i8 sum of -100, 100 and 100 panics, and 20,000 joined texts take about 660 MB.
+
+## 2027-01-06, a second look (7cbb50d)
+I found no bug.
+
+### What I tried
+The review above tried the rules, so I tried other values, callers and builds, from projects that import the package.
+- Both kinds of window against a plain list, for 1.4 million calls with twelve operations. The values were empty records, Bools, optionals, padded records, lists, sets, texts, frozen values, variants that own memory, matrices and permutations. Windows that count were saved and restored along the way, and times crossed 2⁵³. Every total agreed, in an optimized build, a development build and JavaScript.
+- Large random rotations, mixed with half turns and gimbal lock, against 60-digit arithmetic in Python. In 541 totals from each kind of window of a thousand, no part of a quaternion was off by as much as 5 × 10⁻¹⁵.
+- Three laps of a window of 2³² + 3 bytes, with every total right. Capacities of 0, -1 and 2⁵⁶ panic in setup, as the README says.
+- Video frames as arrays, from 4 KB to 6 MB each. At 25 MB the compiler refuses the caller's stack frame, and says to use a List.
+- Page faults in copies of a window, and in lists of windows, with zeros or `none` as the empty total. None of those took one in its first lap.
+- 20 million texts through each kind of window, with refusals and stalls. Memory stayed level.
+- A map of windows with different operations and stored arguments, a window of windows, and four tasks that share one.
+- Releasing the package, and a caller with two timed windows that says `must not panic` and `never allocates`. Both pass. The benchmarks also run, and a call takes about as long in a window of a million as in one of a thousand.
+
+### For the owner to decide
+Each of these follows the rules in NOTES.md, but could hurt a user. Worst first:
+1. **Should one bad time stop a window for good?** With a sum, capacity 8 and span 10, push 1 at 0, 1 at 1, and 7 at 4,294,967,295, as a corrupt stamp might read. The next million pushes, at 2 and on, are all `Late`. The total stays 7 through advances to those times, and is never `Behind`. Neither a pop nor the largest span lets a reading in again, so the loop has to allocate a new window.
+2. **Should a span that outgrows the capacity turn away the newest readings?** With capacity 128 and span 100, push a 1 at each time from 1 to 1,000, set the span to 1,000, and keep pushing. In every thousand pushes, 872 in a row are `Full`. At time 1,900 there's still a total, but of the readings from 901 to 1,028. The README doesn't say to size the capacity for the longest span.
+3. **Should a span shorter than the sensor's delay empty the window?** With capacity 2,000 and span 1,000, advance to each time, and push a reading that's stamped 150 earlier. Once the span is set to 100, every push is `Late`, and the total is `empty_total`.
+4. **Should a healthy sensor that sends batches leave the loop without a total?** With span 1,005 and room to spare, advance once to each time, and push 32 readings at every tenth. Once readings start to expire, the window is `Behind` in half of all cycles, with no stall or change of span. The README's loop that catches up is the remedy, but it's only shown for those two cases.
