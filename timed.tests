@@ -204,6 +204,28 @@ test "a longer span takes a reading that was late, and keeps it" {
   expect window.total() == "b"
 }
 
+// The most that a loop can do to start again without allocating.
+fn start_over(edit window: TimedWindow<Text>) {
+  span = window.span()
+  while window.size() > 0 { window.pop() }
+  window.set_span(Int.max_value())
+  window.set_span(span)
+}
+
+test "a window can take readings again after a time far in the future" {
+  var window = texts(8, 10)
+  for (time, letter) in [(0, "a"), (1, "b"), (4_294_967_295, "z")] { window.push(time, letter) }
+  expect window.push(2, "c") fails Late {}
+  expect window.total() == "z"
+
+  start_over(edit window)
+  expect window.size() == 0 and window.total() == "-"
+  expect window.capacity() == 8 and window.span() == 10
+  window.push(2, "c")
+  window.push(3, "d")
+  expect window.total() == "cd" and window.clock() == 3
+}
+
 expect "{Late {}}" == "the reading is late" and "{Behind {}}" == "the window is behind"
 
 data Reading { time: Int, value: Text, has_expired: Bool = false }
