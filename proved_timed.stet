@@ -209,6 +209,21 @@ pub fn set_timed_span(edit window: TimedWindow<Sample>, span: Span) {
   window.set_span(span)
 }
 
+// No window is stopped for good. Whatever it has been given, it can take a reading at any time.
+pub fn recover(edit window: TimedWindow<Sample>, time: Int, value: Sample) fails Late | Full {
+  claim succeeds and window.holds([time], [value])
+  claim window.clock() == time and not window.is_behind()
+
+  span = window.span()
+  while window.size() > 0 {
+    window.pop() catch _ {}
+  }
+
+  window.set_span(Int.max_value())
+  window.set_span(span)
+  window.push(time, value)
+}
+
 pub fn pop_timed(edit window: TimedWindow<Sample>) fails Empty {
   claim operation.calls.size <= 1
   claim if fails { operation never called }
