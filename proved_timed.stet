@@ -214,13 +214,7 @@ pub fn recover(edit window: TimedWindow<Sample>, time: Int, value: Sample) fails
   claim succeeds and window.holds([time], [value])
   claim window.clock() == time and not window.is_behind()
 
-  span = window.span()
-  while window.size() > 0 {
-    window.pop() catch _ {}
-  }
-
-  window.set_span(Int.max_value())
-  window.set_span(span)
+  window.reset()
   window.push(time, value)
 }
 

@@ -112,7 +112,7 @@ pub inline fn Window.slide(edit self, take value: T) {
   @stacks.slide(value, @combine)
 }
 
-// Drops every value at once, for a timed window whose readings have all expired.
+// Drops every value at once, for a timed window that's reset or whose readings have all expired.
 inline fn Window.clear(edit self) {
   claim @holds([]) and @capacity() == old @capacity()
 

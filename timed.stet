@@ -23,6 +23,10 @@ pub type TimedWindow<T: Owned + Copy> {
   // Readings before this time had expired when the span was set, so a longer one can't revive them.
   expired_before: Int = Int.min_value(),
 } where oldest < times.size, times.size == window.stacks.slots.size, expired_before <= last_time
+  // Only a reset moves the clock back.
+  claim every pub method except [reset] {
+    if old @clock is some(before) { @clock is some(now) and before <= now }
+  }
 
 // Whether these are the held readings' times and values, oldest first.
 pub spec fn TimedWindow.holds(self, times: [Int], values: [T]) -> Bool {
@@ -75,7 +79,7 @@ pub fn TimedWindow.size(self) -> Size { @window.size() }
 pub fn TimedWindow.capacity(self) -> Size { @window.capacity() }
 pub fn TimedWindow.span(self) -> Span { @span }
 
-// The greatest time that was given to a call that wasn't refused.
+// The greatest time that was given to a call that wasn't refused, since any reset.
 pub fn TimedWindow.clock(self) -> Int? { @clock }
 
 // The times of the oldest and the newest held reading, whether or not they've expired.
@@ -202,6 +206,20 @@ pub inline fn TimedWindow.pop(edit self) fails Empty {
 
   @window.pop()
   @oldest = @index_of(1)
+}
+
+// Drops every held reading and forgets every time, which leaves the window as a new one with the
+// same capacity and span. That's the way back from a wrong time far in the future.
+pub inline fn TimedWindow.reset(edit self) {
+  claim @holds([], []) and @capacity() == old @capacity() and @span == old @span
+  claim @clock is none and @last_time == Int.min_value() and @expired_before == Int.min_value()
+  claim never allocates
+  claim never frees
+
+  @window.clear()
+  @clock = none
+  @expired_before = Int.min_value()
+  @last_time = Int.min_value()
 }
 
 // Returns the readings that haven't expired or been popped, combined from oldest to newest.

@@ -204,26 +204,48 @@ test "a longer span takes a reading that was late, and keeps it" {
   expect window.total() == "b"
 }
 
-// The most that a loop can do to start again without allocating.
-fn start_over(edit window: TimedWindow<Text>) {
-  span = window.span()
-  while window.size() > 0 { window.pop() }
-  window.set_span(Int.max_value())
-  window.set_span(span)
-}
-
 test "a window can take readings again after a time far in the future" {
   var window = texts(8, 10)
   for (time, letter) in [(0, "a"), (1, "b"), (4_294_967_295, "z")] { window.push(time, letter) }
   expect window.push(2, "c") fails Late {}
   expect window.total() == "z"
 
-  start_over(edit window)
+  window.reset()
   expect window.size() == 0 and window.total() == "-"
+  expect window.clock() is none and window.oldest_time() is none and window.newest_time() is none
   expect window.capacity() == 8 and window.span() == 10
   window.push(2, "c")
   window.push(3, "d")
   expect window.total() == "cd" and window.clock() == 3
+}
+
+test "a new or an empty window can be reset, and then takes even the least time" {
+  var window = texts(4, 10)
+  window.reset()
+  window.push(0, "a")
+  window.advance(Int.max_value())
+  expect window.push(1, "b") fails Late {}
+  window.reset()
+  window.reset()
+  expect window.pop() fails Empty {}
+  window.push(Int.min_value(), "b")
+  expect window.total() == "b"
+}
+
+test "a reset forgets what had expired, and keeps the span as last set" {
+  var window = twelve_letters()
+  window.set_span(1)
+  window.set_span(50)
+  expect window.size() == 4 and window.is_behind()
+  window.reset()
+  expect not window.is_behind() and window.total() == "-" and window.span() == 50
+  window.push(-5, "m")
+  window.push(0, "n")
+  expect window.total() == "mn"
+  for (time, total) in [(44, "mn"), (45, "n")] {
+    window.advance(time)
+    expect window.total() == total
+  }
 }
 
 expect "{Late {}}" == "the reading is late" and "{Behind {}}" == "the window is behind"
