@@ -338,6 +338,12 @@ fn Pair.set_span(edit self, span: Span) {
   @compare()
 }
 
+fn Pair.reset(edit self) {
+  @model = Model { capacity: @model.capacity, span: @model.span }
+  @window.reset()
+  @compare()
+}
+
 fn Pair.pop(edit self) {
   if @model.held.is_empty() {
     before = @window
@@ -365,7 +371,7 @@ fn Pair.compare(self) {
   }
 }
 
-type TimedStep = push(Int) | advance(Int) | set_span(Span) | pop
+type TimedStep = push(Int) | advance(Int) | set_span(Span) | pop | reset
 type FewSlots = Int where 1 <= it <= 12
 
 test "any times and span agree with a plain list" (
@@ -380,6 +386,7 @@ test "any times and span agree with a plain list" (
       :advance(time) => pair.advance(time)
       :set_span(new_span) => pair.set_span(new_span)
       :pop => pair.pop()
+      :reset => pair.reset()
     }
   }
 }
@@ -426,4 +433,50 @@ test "a span that keeps changing agrees with a plain list, even while the window
   }
 
   expect (grown_while_behind > 0) == (capacity > 5)
+}
+
+test "a window that's reset after wrong times agrees with a plain list, even if it was behind" {
+  (capacity, longest) = each((1, 3), (2, 10), (30, 30), (60, 100))
+  var pair = Pair.new(capacity, longest), rng = random.new(capacity), reset_while_behind = 0
+  for _ in 0..60 {
+    var now = rng.below(1000) - 500
+    for _ in 0..rng.below(100) {
+      now += rng.below(2)
+      if rng.below(10) == 0 { pair.pop() } else { pair.push(now) }
+    }
+
+    match rng.below(4) {
+      0 => pair.push(Int.max_value() - rng.below(longest))
+      1 => pair.advance(now + rng.below(2 * longest))
+      2 => pair.set_span(1 + rng.below(longest))
+      else => {}
+    }
+
+    reset_while_behind += Int(pair.window.is_behind())
+    pair.reset()
+  }
+
+  expect (reset_while_behind > 0) == (capacity > 5)
+}
+
+// This isn't associative, so a total shows its grouping, which decides how rotations round.
+fn bracket(older: Text, newer: Text) -> Text { "({older} {newer})" }
+
+test "a reset window groups its totals as a new one does, wherever the ring had got to" {
+  capacity = each(1, 2, 3, 8, 13)
+  var used = TimedWindow<Text>.new(capacity, capacity, "-", bracket), fresh = copy used
+  for time in 0..each(0..=3 * capacity) { used.push(time, "old") }
+  used.reset()
+
+  for time in 0..4 * capacity {
+    used.push(time, "{time}")
+    fresh.push(time, "{time}")
+    expect used.total() == fresh.total()
+  }
+
+  while fresh.size() > 0 {
+    used.pop()
+    fresh.pop()
+    expect used.total() == fresh.total()
+  }
 }
