@@ -65,10 +65,27 @@ fn shorten_and_restore(readings: Int) {
   }
 }
 
+fn fill_and_reset(readings: Int) {
+  trace("@timed_new")
+  var window = TimedWindow<Int>.new(40, 100, 0, larger)
+  for span in [100, 2] {
+    for time in 0..readings {
+      trace("@timed_push")
+      window.push(time, time)
+    }
+
+    trace("@set_span")
+    window.set_span(span)
+    trace("@reset")
+    window.reset()
+  }
+}
+
 fn main() {
   for readings in 1..=40 {
     for stall in [0, 5, 30, 1000] { stall_and_catch_up(readings, stall) }
     shorten_and_restore(readings)
+    fill_and_reset(readings)
   }
 
   for capacity in [1, 2, 3, 9, 200] {
@@ -105,7 +122,8 @@ sed -n 's/.*@\([a-z_]*\)"*$/\1/p' trace.txt | awk '
     timed = sprintf("new %d, push %d, advance %d, pop %d, total %d, is_behind %d, set_span %d",
       most["timed_new"], most["timed_push"], most["advance"], most["timed_pop"],
       most["timed_total"], most["is_behind"], most["set_span"])
+    timed = timed sprintf(", reset %d", most["reset"])
     print "And from a timed window: " timed
     exit found != "new 0, push 3, pop 1, slide 3, total 1" ||
-      timed != "new 0, push 7, advance 4, pop 1, total 1, is_behind 0, set_span 4"
+      timed != "new 0, push 7, advance 4, pop 1, total 1, is_behind 0, set_span 4, reset 0"
   }'

@@ -1,5 +1,5 @@
 // Runs the package at sizes that are too slow for an ordinary test, and checks every answer.
-import steady { TimedWindow, Window }
+import steady { Full, TimedWindow, Window }
 import ../demo/gimbal { Gimbal, Rotation, angle_between, compose }
 import ../demo/unreliable { Gyro, second }
 
@@ -108,6 +108,24 @@ fn check_changing_span(edit window: TimedWindow<Int>) {
   }
 }
 
+// Resets a full window of ones halfway round its ring, and fills it with twos at earlier times.
+fn check_reset(edit window: TimedWindow<Int>) {
+  claim never allocates
+  claim never frees
+
+  for time in 0..3_000_000 { window.push(time, 1) }
+  window.reset()
+  if window.total() != 0 { fail WrongTotal { step: -1 } }
+
+  for time in 0..2_000_000 {
+    window.push(time, 2)
+    if window.total() != 2 * (time + 1) { fail WrongTotal { step: time } }
+  }
+
+  window.push(1_999_999, 2) catch Full(_) { return }
+  fail WrongTotal { step: 2_000_000 }
+}
+
 fn main() {
   check_five_million_readings()
   check_five_million_timed_readings()
@@ -115,6 +133,9 @@ fn main() {
 
   var timed = TimedWindow<Int>.new(2_000_000, 2_000_000, 0, add)
   check_changing_span(edit timed)
+
+  var restarted = TimedWindow<Int>.new(2_000_000, 2_000_000, 0, add)
+  check_reset(edit restarted)
 
   var window = Window<Run?>.new(3_000_000, none, join)
   check_every_call(edit window)

@@ -84,6 +84,26 @@ fn slow_span_calls() -> Set<Int> {
   slow
 }
 
+// Resets a window that's full, one that's behind, and one that's empty, each after going further
+// round the ring.
+fn slow_resets() -> Set<Int> {
+  var window = TimedWindow<Int>.new(capacity, capacity, 0, larger), slow = Set<Int>()
+  for call, stall in [0, capacity / 2, capacity] {
+    last = capacity + capacity / 3
+    for time in 0..=last { window.push(time, time) }
+    window.advance(last + stall)
+
+    start = Clock.monotonic()
+    window.reset()
+    total = window.total() catch _ { -1 }
+    if Clock.monotonic() - start > limit { slow.add(call) }
+
+    if total != 0 { panic("a reset leaves the empty total") }
+  }
+
+  slow
+}
+
 fn check(find_slow: fn() -> Set<Int> fails Empty | Full | Late) {
   var always_slow = find_slow()
   for _ in 1..runs {
@@ -98,4 +118,5 @@ fn main() {
   check(() => slow_calls())
   check(() => slow_timed_calls())
   check(() => slow_span_calls())
+  check(() => slow_resets())
 }

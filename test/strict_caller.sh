@@ -24,7 +24,7 @@ pub fn tick(edit window: Window<u32>, reading: u32) -> u32 {
 
 pub fn timed_tick(edit window: TimedWindow<u32>, time: Int, reading: u32) -> u32 {
   window.pop() catch _ {}
-  window.push(time, reading) catch _ {}
+  window.push(time, reading) catch _ { window.reset() }
   window.set_span(if reading > 100 { 1 } else { 10 })
   while window.is_behind() { window.advance(time) }
   window.total() catch _ { 0 }
