@@ -2,9 +2,9 @@
 
 part of proved
 
-pub type TimedCall = push(Int, Int) | advance(Int) | set_span(Span) | pop
+pub type TimedCall = push(Int, Int) | advance(Int) | set_span(Span) | pop | reset
 
-// A timed window as plain lists. Each accepted reading is held, popped or dropped.
+// A timed window as plain lists. Each reading accepted since any reset is held, popped or dropped.
 spec data PlainTimed {
   times: List<Int>,
   values: List<Int>,
@@ -16,6 +16,19 @@ spec data PlainTimed {
 
   // How many of the oldest held readings have expired. It only falls as they leave.
   expired: Int,
+}
+
+spec fn new_plain_timed(span: Int) -> PlainTimed {
+  PlainTimed {
+    times: [],
+    values: [],
+    dropped_times: [],
+    clock: none,
+    last_accepted: none,
+    span,
+    shortest_span: span,
+    expired: 0,
+  }
 }
 
 spec fn PlainTimed.is_valid(self) -> Bool {
@@ -59,17 +72,7 @@ spec fn plain_timed(capacity: Capacity, span: Span, calls: [TimedCall]) -> Plain
   claim every time in result.dropped_times { result.is_outside(time, result.shortest_span) }
   claim every at in 0..result.expired { result.is_outside(result.times[at], result.shortest_span) }
 
-  last = calls.last() else return PlainTimed {
-    times: [],
-    values: [],
-    dropped_times: [],
-    clock: none,
-    last_accepted: none,
-    span,
-    shortest_span: span,
-    expired: 0,
-  }
-
+  last = calls.last() else return new_plain_timed(span)
   plain = plain_timed(capacity, span, calls[..calls.size - 1])
   match last {
     :advance(time) => plain.advanced(time)
@@ -77,6 +80,7 @@ spec fn plain_timed(capacity: Capacity, span: Span, calls: [TimedCall]) -> Plain
       next = plain.expiring(plain.count_outside(min(plain.span, new_span)))
       PlainTimed { ..next, span: new_span, shortest_span: min(plain.shortest_span, new_span) }
     }
+    :reset => new_plain_timed(plain.span)
     :pop if plain.times.size == 0 => plain
     :pop => PlainTimed {
       ..plain,
@@ -95,6 +99,24 @@ spec fn plain_timed(capacity: Capacity, span: Span, calls: [TimedCall]) -> Plain
         last_accepted: time,
       }
     }
+  }
+}
+
+// The calls after a reset do just what they'd do to a new window with the span as last set.
+pub proof fn reset_is_as_new(
+  capacity: Capacity,
+  first_span: Span,
+  last_span: Span,
+  earlier: [TimedCall],
+  later: [TimedCall],
+) {
+  require plain_timed(capacity, first_span, earlier).span == last_span
+  decreases later.size
+  claim plain_timed(capacity, first_span, earlier + [:reset] + later)
+    == plain_timed(capacity, last_span, later)
+
+  if later.size > 0 {
+    reset_is_as_new(capacity, first_span, last_span, earlier, later[..later.size - 1])
   }
 }
 
@@ -138,6 +160,10 @@ pub fn timed_total_after(
       }
       :pop => {
         window.pop() catch _ {}
+        prove agrees(window, after)
+      }
+      :reset => {
+        window.reset()
         prove agrees(window, after)
       }
     }
@@ -207,6 +233,14 @@ pub fn set_timed_span(edit window: TimedWindow<Sample>, span: Span) {
   claim terminates
 
   window.set_span(span)
+}
+
+pub fn reset_timed(edit window: TimedWindow<Sample>) {
+  claim cost.steps() == 0
+  claim operation never called
+  claim never panics
+
+  window.reset()
 }
 
 // No window is stopped for good. Whatever it has been given, it can take a reading at any time.
