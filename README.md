@@ -58,6 +58,12 @@ fn main() {
 
 A loop that can't spare the time can make a few of those calls in each cycle, and do without a total until it has caught up.
 
+When you set one up, choose its capacity, span and type by these limits:
+- **The capacity has to hold all that can arrive in the longest span** that you'll set. Otherwise the newest readings are refused as `Full`, and the total is of the older ones. With a reading at each time, a capacity of 128 and a span of 1,000, that's 872 refusals in a row. To keep the newest reading instead, `pop` when a push is `Full`, and push it again. The total then covers less than the span.
+- **Readings that arrive together expire together,** if they have the same time, and an advance drops only four. So to have a total in every cycle, a cycle needs a batch's size divided by four, rounded up, in advances: 8 for a batch of 32, and 3 for a batch of 9. If several batches can expire in one cycle, add up their sizes. The loop above that catches up makes as many as it takes.
+- **The span has to be longer than your readings' delay,** which is how far the clock is past a reading's time when you push it. If they come stamped 150 before the time that you've advanced to, a span of 150 or less makes every push `Late`.
+- **A sum has to be sized by the capacity, and not by the span.** A new reading can be combined with expired ones that are still held, so the type has to fit the capacity times your largest reading, of either sign. With a capacity of 32 and readings of up to 240, that's 7,680, so a sum of u8s can panic even if the unexpired readings never pass 250.
+
 | Call | What it does | Calls of your operation |
 |-|-|-|
 | `TimedWindow<T>.new(capacity, span, empty_total, combine)` | Makes an empty window with no clock. The span is at least 1. It writes the ring now, and a time for each slot. | 0 |

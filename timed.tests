@@ -248,6 +248,73 @@ test "a reset forgets what had expired, and keeps the span as last set" {
   }
 }
 
+test "when a longer span outgrows the capacity, a pop and a second push keep the newest" {
+  var window = texts(2, 2)
+  window.push(0, "a")
+  window.push(1, "b")
+  window.set_span(10)
+  expect window.push(2, "c") fails Full {}
+  expect window.total() == "ab"
+  window.pop()
+  window.push(2, "c")
+  expect window.total() == "bc"
+}
+
+test "readings that arrive together expire together" {
+  var window = texts(16, 10)
+  for letter in "abcdefghi".chars { window.push(0, "{letter}") }
+  window.push(5, "j")
+  for _ in 0..2 {
+    window.advance(10)
+    expect window.total() fails Behind {}
+  }
+
+  window.advance(10)
+  expect window.total() == "j"
+}
+
+// A batch comes in every tenth cycle, and expires in a cycle that has no push.
+fn cycles_behind(batch: Int, advances: Int) -> Int {
+  var window = texts(100, 15), behind = 0
+  for now in 0..50 {
+    for _ in 0..advances { window.advance(now) }
+    if now % 10 == 0 {
+      for _ in 0..batch { window.push(now, "a") }
+    }
+
+    behind += Int(window.is_behind())
+  }
+
+  behind
+}
+
+test "a cycle needs one advance for every four readings of a batch" {
+  (batch, advances) = each((4, 1), (5, 2), (9, 3), (32, 8), (33, 9))
+  expect cycles_behind(batch, advances) == 0
+  if advances > 1 { expect cycles_behind(batch, advances - 1) > 0 }
+}
+
+test "a delayed reading is late unless the span is longer than its delay" {
+  var window = texts(8, 3)
+  window.advance(10)
+  expect window.push(7, "a") fails Late {}
+  window.set_span(4)
+  window.push(7, "a")
+  expect window.total() == "a"
+}
+
+fn add_u16s(older: u16, newer: u16) -> u16 { older + newer }
+
+// The push combines 240 with expired readings, which would overflow a u8.
+test "a sum that's sized by the capacity has room for expired readings" {
+  var window = TimedWindow<u16>.new(32, 100, 0, add_u16s)
+  for time in 0..20 { window.push(time, 10) }
+  window.set_span(2)
+  window.push(20, 240)
+  while window.is_behind() { window.advance(20) }
+  expect window.total() == 250
+}
+
 expect "{Late {}}" == "the reading is late" and "{Behind {}}" == "the window is behind"
 
 data Reading { time: Int, value: Text, has_expired: Bool = false }
