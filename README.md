@@ -36,7 +36,7 @@ fn main() {
 Inside are the two stacks of the classic queue, sharing the ring, and each push, pop or slide does a little of the reversal. The ring is all the memory that a window of plain values allocates. The top of stacks.stet explains how.
 
 ## A window by time
-A `TimedWindow` keeps "the last second". You give it the times, as 64-bit signed numbers in your own unit, and any time works. It never reads a real clock. Its clock is the greatest time given to a call that wasn't refused, and a reading has expired once that's a whole span or more past its time.
+A `TimedWindow` keeps "the last second". You give it the times, as 64-bit signed numbers in your own unit, and any time works. It never reads a real clock. Its clock is the greatest time given to a call that wasn't refused, since any reset, and a reading has expired once that's a whole span or more past its time.
 
 ```stet
 import local/steady { TimedWindow }
@@ -71,12 +71,13 @@ When you set one up, choose its capacity, span and type by these limits:
 | `push(time, value)` | Advances, and adds the newest reading, or fails with `Late` or `Full`. | At most 7 |
 | `set_span(span)` | Changes the span at once, to any that's at least 1. It's never refused, and leaves the clock and the capacity alone. If every held reading is outside the old span or the new one, it drops them all. Otherwise it drops the oldest four, or all that are outside if that's fewer. | At most 4 |
 | `pop()` | Drops the oldest held reading, expired or not, or fails with `Empty`. | At most 1 |
+| `reset()` | Drops every held reading, and forgets the clock, the last accepted time and what had expired. It's never refused, and keeps the capacity, the span as last set, your operation and `empty_total`. | 0 |
 | `total()` | Returns the held readings combined from oldest to newest, or fails with `Behind` while an expired one is held. | At most 1 |
 | `is_behind()` | Says whether an expired reading is held. | 0 |
 | `size()`, `capacity()`, `span()` | Say how many readings are held, how many can be, and what the span is now. | 0 |
 | `clock()`, `oldest_time()`, `newest_time()` | Return the clock, and the times of the oldest and newest held readings, or none. | 0 |
 
-- A push is `Late` if its time is before the last accepted reading's, even one that has left, or has already expired by the span as it is now. Any other time is fine, even one before the clock, and equal times combine in the order pushed.
+- A push is `Late` if its time is before the last accepted reading's since any reset, even one that has left, or has already expired by the span as it is now. Any other time is fine, even one before the clock, and equal times combine in the order pushed.
 - Otherwise it's `Full` if every slot is taken, and advancing to its time would free none. A refused push doesn't advance.
 - What's said above about your operation and values applies here too. An expired reading is still a neighbor until it's dropped, so while the window is behind, your operation can be given a run that's longer than the span.
 
@@ -106,6 +107,35 @@ fn main() {
 
 - **A much shorter span leaves the window behind.** Setting the span takes constant time, like every call. So if more than four held readings have expired, but not all, the total is `Behind` until the rest are dropped. Above, that takes 224 advances. A loop at 1 kHz that only pushed would go without a total for about 300 ms.
 - A longer span brings nothing back. A reading that has expired stays expired, even if it's still held, and the window is behind until it's dropped.
+
+### Recovering from a bad time
+A window can't tell a corrupt time from a long stall, so it believes it. A push or an advance with a time far in the future moves the clock there, and expires every reading. Every push with a true time is then `Late`. The total isn't `Behind`: it stays at the bad reading, or at `empty_total` if the bad time came in an advance. A pop doesn't help, and a longer span can't let in a time before the bad reading's.
+
+Only `reset` moves the clock back. The window then accepts any time, and answers as a new one would. A reset takes constant time and allocates nothing, so it's safe inside your loop. You decide when the clock is wrong. This loop does so after three late readings in a row.
+
+```stet
+import local/steady { Late, TimedWindow }
+
+fn add(older: Int, newer: Int) -> Int { older + newer }
+
+fn main() {
+  var recent = TimedWindow<Int>.new(16, 10, 0, add), late_in_a_row = 0
+  for time in [0, 1, 4_294_967_295, 2, 3, 4, 5, 6] {
+    recent.push(time, 1) catch Late(_) {
+      late_in_a_row += 1
+      if late_in_a_row < 3 { continue }
+      recent.reset()
+      recent.push(time, 1)
+    }
+
+    late_in_a_row = 0
+    while recent.is_behind() { recent.advance(time) }
+
+    // This prints 1 and 2, then 1 for the bad time, and 1, 2 and 3 from time 4 on.
+    Console.print("{recent.total()}")
+  }
+}
+```
 
 ## The demo
 demo/ simulates a camera gimbal, which composes its latest thousand rotations after each of five million readings. That takes about a second. It prints some of the results, and how far each is from the camera's true turn. Its quaternions come from extra/space, which the package itself doesn't need.
@@ -151,13 +181,15 @@ These hold for every capacity and every sequence of calls. For a `Window`:
 - A push or a slide calls your operation at most 3 times, a pop or a total at most once, and nothing else calls it.
 - No index is ever outside the ring, and no call panics unless your operation does. None of that is left to a check at run time. A push, a pop, a slide or a query always ends, if your operation does.
 
-For a `TimedWindow`, with any times and any changes of span:
+For a `TimedWindow`, with any times, changes of span and resets:
 - Its readings and its clock follow the rules in "A window by time", and `size`, `oldest_time` and `newest_time` describe the readings that it holds. The capacity never changes, and the span is the last one that you gave.
-- A reading only leaves by a pop, or after it has expired. The total is `Behind`, and `is_behind` is true, exactly when a held reading has expired. Otherwise the total is the held readings combined from oldest to newest, each once, or `empty_total` if there are none. So it's never stale.
+- A reading only leaves by a pop or a reset, or after it has expired. The total is `Behind`, and `is_behind` is true, exactly when a held reading has expired. Otherwise the total is the held readings combined from oldest to newest, each once, or `empty_total` if there are none. So it's never stale.
 - Setting the span never loses or reorders a held reading that's within both the old span and the new one, and never revives one that has expired.
+- After a reset, a window holds nothing and has no clock, and a push at any time is accepted. Its readings, clock and refusals are then those of a new window with the span as last set, through any further calls. So are its totals, if the operation is associative. No other call moves the clock back.
+- A reset is never refused, and does no work for each reading, however many are held.
 - A push is refused as late or as full, and a pop as empty, exactly when the rules say. A refusal changes nothing, not even the clock, and doesn't call the operation.
 - A push calls your operation at most 7 times, an advance or a change of span at most 4, and a pop or a total at most once, however far the clock jumps or the span shrinks. Nothing else calls it.
-- No time overflows, and no call panics unless your operation does. An advance, a push, a pop, a change of span, a total and the loop that catches up always end, if your operation does.
+- No time overflows, and no call panics unless your operation does. An advance, a push, a pop, a change of span, a reset, a total and the loop that catches up always end, if your operation does.
 
 The claims about one call are in steady.stet and timed.stet, and those about several calls or a particular operation are in proved.stet and proved_timed.stet. totals.stet defines a total, and expiry.stet what an advance drops.
 
@@ -171,18 +203,19 @@ The claims about one call are in steady.stet and timed.stet, and those about sev
 If a proof of your own relies on a call's claims, Stet proves them again for your type. For `slide`, that takes some seconds the first time.
 
 ### Allocation
-The compiler checks that the gimbal's two loops never allocate or free memory, and nor do the loops in test/full_size.stet that push, slide or advance, pop and query each kind of window, and set a timed one's span. It checks the same of the stacks with `max` on Ints. To have it checked for your values and operation, write `claim never allocates` on your own loop.
+The compiler checks that the gimbal's two loops never allocate or free memory, and nor do the loops in test/full_size.stet that push, slide or advance, pop and query each kind of window, and reset a timed one or set its span. It checks the same of the stacks with `max` on Ints, and of `reset` itself. A reset frees nothing, so the memory that dropped values own is kept until they're overwritten. To have it checked for your values and operation, write `claim never allocates` on your own loop.
 
 ## What's only tested
 - Your operation is only given the totals of neighboring runs that the window holds, and never `empty_total` or a value that has left. That matters if it can overflow or panic. The proofs only cover the calls of it whose answers end up in a total.
+- A reset window groups its totals just as a new one does, so that rotations round the same.
 - The gimbal's totals, of a thousand rotations in F64, are right to within 10⁻¹² radians. The tests compare its first 2,200 totals with composing the readings in order, and all five million with its true turn. A larger window rounds more. The timed run is held to the same bound, against composing in order at every 300th reading of its first 42 seconds, and against the true turn of its readings for all five million.
 - On Linux, a new ring takes no page faults as it fills, even if `empty_total` is zero or `none`. Nor do a timed window's times.
-- No call is slow. In a window of two million Ints, every push, pop and slide, with a query after it, takes under 100 µs in at least one of five runs. So does every push and advance of a timed window of that size, through stalls that expire nearly all or all of it, and every change of its span between two million and 1. None of those calls has recursion, and the only loop is the one that drops expired readings, of four passes at most. Finer times are only measured, by bench/.
+- No call is slow. In a window of two million Ints, every push, pop and slide, with a query after it, takes under 100 µs in at least one of five runs. So does every push and advance of a timed window of that size, through stalls that expire nearly all or all of it, every change of its span between two million and 1, and a reset when it's full, behind or empty. None of those calls has recursion, and the only loop is the one that drops expired readings, of four passes at most. Finer times are only measured, by bench/.
 
 Tests also try what's proved, on other types and in built programs:
 - generated calls, and long runs of slides, against a plain list of texts;
 - a push, a pop and a slide from every layout that a ring of up to 20 slots can reach, and long runs on larger rings, where every call of the operation is counted;
 - every total of a window of three million values, as it fills, slides and drains;
-- a timed window against a plain list, with generated calls, a sensor that jitters and stalls, and a span that keeps changing, at both ends of the range of times;
-- every total of a timed window of two million, whose span is set in each of six million cycles;
+- a timed window against a plain list, with generated calls, a sensor that jitters and stalls, and a span that keeps changing, at both ends of the range of times, and with resets after wrong times;
+- every total of a timed window of two million, whose span is set in each of six million cycles, and of one that fills again after a reset;
 - from a project that imports the package, the calls that its operation really gets, and that it can say `must not panic`.

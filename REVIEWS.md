@@ -1,4 +1,5 @@
 # Reviews
+The owner has settled all eight questions below. A bad time is now undone by `reset`. The other answers stay, and the README gives their limits.
 
 ## 2027-01-06, after `set_span` (015a17e)
 I found no bug.
