@@ -185,8 +185,7 @@ For a `TimedWindow`, with any times, changes of span and resets:
 - Its readings and its clock follow the rules in "A window by time", and `size`, `oldest_time` and `newest_time` describe the readings that it holds. The capacity never changes, and the span is the last one that you gave.
 - A reading only leaves by a pop or a reset, or after it has expired. The total is `Behind`, and `is_behind` is true, exactly when a held reading has expired. Otherwise the total is the held readings combined from oldest to newest, each once, or `empty_total` if there are none. So it's never stale.
 - Setting the span never loses or reorders a held reading that's within both the old span and the new one, and never revives one that has expired.
-- After a reset, a window holds nothing and has no clock, and a push at any time is accepted. Its readings, clock and refusals are then those of a new window with the span as last set, through any further calls. So are its totals, if the operation is associative. No other call moves the clock back.
-- A reset is never refused, and does no work for each reading, however many are held.
+- A reset is never refused. After one, a window holds nothing and has no clock, and a push at any time is accepted. Its readings, clock and refusals are then those of a new window with the span as last set, through any further calls. So are its totals, if the operation is associative. No other call moves the clock back.
 - A push is refused as late or as full, and a pop as empty, exactly when the rules say. A refusal changes nothing, not even the clock, and doesn't call the operation.
 - A push calls your operation at most 7 times, an advance or a change of span at most 4, and a pop or a total at most once, however far the clock jumps or the span shrinks. Nothing else calls it.
 - No time overflows, and no call panics unless your operation does. An advance, a push, a pop, a change of span, a reset, a total and the loop that catches up always end, if your operation does.

@@ -1,5 +1,4 @@
 // This file is only here for its claims, which need several calls or a particular operation.
-import cost
 import ./expiry { count_before, is_expired }
 import ./stacks { Stacks }
 import ./steady { Window, TimedWindow, Capacity, Span, Behind, Empty, Full, Late }

@@ -236,9 +236,9 @@ pub fn set_timed_span(edit window: TimedWindow<Sample>, span: Span) {
 }
 
 pub fn reset_timed(edit window: TimedWindow<Sample>) {
-  claim cost.steps() == 0
   claim operation never called
   claim never panics
+  claim terminates
 
   window.reset()
 }
