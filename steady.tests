@@ -30,6 +30,15 @@ test "a pop from an empty window is refused, and changes nothing" {
   expect window == before
 }
 
+test "a copy of a window goes its own way" {
+  var original = Window<Text>.new(3, "-", join)
+  for letter in ["a", "b", "c", "d"] { original.slide(letter) }
+  var copied = copy original
+  original.slide("e")
+  copied.pop()
+  expect original.total() == "cde" and copied.total() == "cd"
+}
+
 fn larger(older: Int, newer: Int) -> Int { max(older, newer) }
 
 test "sliding keeps the latest values, and never mixes in the empty total" {

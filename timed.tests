@@ -315,6 +315,80 @@ test "a sum that's sized by the capacity has room for expired readings" {
   expect window.total() == 250
 }
 
+test "a copy of a timed window has its own readings, span and clock" {
+  var original = texts(8, 10)
+  for (time, letter) in [(0, "a"), (4, "b"), (9, "c")] { original.push(time, letter) }
+  var copied = copy original
+  copied.set_span(5)
+  expect copied.total() == "c"
+  copied.reset()
+  expect copied.total() == "-"
+  expect original.total() == "abc" and original.span() == 10 and original.clock() == 9
+}
+
+// The twelve letters after one advance to 109. It holds e to l, and all but k and l have expired.
+fn eight_letters_behind() -> TimedWindow<Text> {
+  var window = twelve_letters()
+  window.advance(109)
+  expect window.size() == 8 and window.is_behind()
+  window
+}
+
+test "a pop drops just one reading, even while the window is behind" {
+  var window = eight_letters_behind()
+  for _ in 0..5 { window.pop() }
+  expect window.size() == 3 and window.is_behind()
+  window.pop()
+  expect window.total() == "kl" and window.clock() == 109
+}
+
+test "a push before the clock helps to catch up, unless it's late" {
+  var window = eight_letters_behind()
+  expect window.push(10, "m") fails Late {}
+  expect window.size() == 8
+  window.push(11, "m")
+  expect window.size() == 5 and window.is_behind()
+  window.push(11, "n")
+  expect window.total() == "klmn" and window.clock() == 109
+  expect window.oldest_time() == 10 and window.newest_time() == 11
+}
+
+test "setting the span to what it already is helps to catch up" {
+  var window = eight_letters_behind()
+  window.set_span(100)
+  expect window.size() == 4 and window.is_behind()
+  window.set_span(100)
+  expect window.total() == "kl"
+}
+
+test "an advance can start the clock, and the empty total is never mixed in" {
+  var window = TimedWindow<Int>.new(4, 3, 0, larger)
+  window.advance(-7)
+  expect window.clock() == -7 and window.total() == 0
+  for (time, value, total) in [(-7, -5, -5), (-6, -2, -2), (-5, -9, -2)] {
+    window.push(time, value)
+    expect window.total() == total
+  }
+
+  for (time, total) in [(-3, -9), (-2, 0)] {
+    window.advance(time)
+    expect window.total() == total
+  }
+}
+
+test "after an advance far into the future, the greatest span takes readings from the last one on" {
+  var window = texts(8, 10)
+  window.push(0, "a")
+  window.push(1, "b")
+  window.advance(4_294_967_295)
+  expect window.total() == "-" and not window.is_behind()
+  expect window.push(2, "c") fails Late {}
+  window.set_span(Int.max_value())
+  expect window.push(0, "c") fails Late {}
+  window.push(2, "c")
+  expect window.total() == "c" and window.clock() == 4_294_967_295
+}
+
 expect "{Late {}}" == "the reading is late" and "{Behind {}}" == "the window is behind"
 
 data Reading { time: Int, value: Text, has_expired: Bool = false }
