@@ -38,7 +38,7 @@ pub type Stacks<T: Owned + Copy> {
   pub readonly stage: Stage = :front_only,
 
   // These are indexes in slots. The last three are only used while the cursor is on its way.
-  oldest: Size = 0,
+  pub readonly oldest: Size = 0,
   middle: Size = 0,
   cursor: Size = 0,
   front_end: Size = 0,
@@ -270,7 +270,7 @@ pub inline fn apply<T>(combine: fn(T, T) -> T, older: T, newer: T) -> T { combin
 
 // Returns the index of the slot that's this many places after the oldest. It wraps by subtracting,
 // since a division would take longer than the rest of a step.
-inline fn Stacks.index_of(self, offset: Int) -> Int {
+pub inline fn Stacks.index_of(self, offset: Int) -> Int {
   proved require 0 <= offset <= @slots.size
   claim 0 <= result < @slots.size and result == (@oldest + offset) % @slots.size
 

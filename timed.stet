@@ -13,16 +13,15 @@ pub type TimedWindow<T: Owned + Copy> {
   span: Span,
   clock: Int? = none,
 
-  // The held readings' times, which start at the index `oldest` and wrap round.
+  // Each held reading's time, at the same index as its slot in the window's ring.
   times: List<Int>,
-  oldest: Size = 0,
 
   // The time of the last accepted reading, even if it has left. At first no time is before it.
   last_time: Int = Int.min_value(),
 
   // Readings before this time had expired when the span was set, so a longer one can't revive them.
   expired_before: Int = Int.min_value(),
-} where oldest < times.size, times.size == window.stacks.slots.size, expired_before <= last_time
+} where times.size == window.stacks.slots.size, expired_before <= last_time
   // Only a reset moves the clock back.
   claim every pub method except [reset] {
     if old @clock is some(before) { @clock is some(now) and before <= now }
@@ -45,7 +44,7 @@ spec fn TimedWindow.has_times(self, times: [Int]) -> Bool {
   times.size == @size()
     and is_in_order(times)
     and (times.size == 0 or times[times.size - 1] == @last_time)
-    and every at in 0..times.size { times[at] == @times[@index_of(at)] }
+    and every at in 0..times.size { times[at] == @times[@window.stacks.index_of(at)] }
 }
 
 pub data Late {}
@@ -84,7 +83,7 @@ pub fn TimedWindow.clock(self) -> Int? { @clock }
 
 // The times of the oldest and the newest held reading, whether or not they've expired.
 pub fn TimedWindow.oldest_time(self) -> Int? {
-  if @size() > 0 { @times[@oldest] } else { none }
+  if @size() > 0 { @times[@window.stacks.oldest] } else { none }
 }
 
 pub fn TimedWindow.newest_time(self) -> Int? {
@@ -182,7 +181,7 @@ pub inline fn TimedWindow.push(edit self, time: Int, take value: T) fails Late |
   if @window.is_full() and not @holds_expired(now) { fail Full {} }
 
   @advance(time)
-  newest = @index_of(@size())
+  newest = @window.stacks.index_of(@size())
   @window.push(value)
   @times[newest] = time
   @last_time = time
@@ -205,7 +204,6 @@ pub inline fn TimedWindow.pop(edit self) fails Empty {
   }
 
   @window.pop()
-  @oldest = @index_of(1)
 }
 
 // Drops every held reading and forgets every time, which leaves the window as a new one with the
@@ -274,13 +272,5 @@ inline fn TimedWindow.holds_expired(self, now: Int) -> Bool { @holds_before(@cut
 
 // The times are in order, so if any is before the cutoff, the oldest is.
 inline fn TimedWindow.holds_before(self, cutoff: Int) -> Bool {
-  @size() > 0 and @times[@oldest] < cutoff
-}
-
-// Returns the index of the time that's this many places after the oldest.
-inline fn TimedWindow.index_of(self, offset: Size) -> Size {
-  require offset <= @times.size
-
-  index = @oldest + offset
-  if index < @times.size { index } else { index - @times.size }
+  @size() > 0 and @times[@window.stacks.oldest] < cutoff
 }
