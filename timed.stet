@@ -22,6 +22,13 @@ pub type TimedWindow<T: Owned + Copy> {
   // Readings before this time had expired when the span was set, so a longer one can't revive them.
   expired_before: Int = Int.min_value(),
 } where times.size == window.stacks.slots.size, expired_before <= last_time
+  // These say which calls can change what, so that each call's own claims only say what it does.
+  claim every pub method { @capacity() == old @capacity() }
+  claim every pub method except [set_span] { @span == old @span }
+  claim every pub method except [advance, push, reset] { @clock == old @clock }
+  claim every pub method except [push, reset] { @last_time == old @last_time }
+  claim every pub method except [set_span, reset] { @expired_before == old @expired_before }
+
   // Only a reset moves the clock back.
   claim every pub method except [reset] {
     if old @clock is some(before) { @clock is some(now) and before <= now }
@@ -98,9 +105,7 @@ pub fn TimedWindow.is_behind(self) -> Bool { @clock is some(now) and @holds_expi
 pub inline fn TimedWindow.advance(edit self, time: Int) {
   spec clock = max(old @clock else time, time)
 
-  claim @clock == clock and @last_time == old @last_time
-  claim @capacity() == old @capacity() and @span == old @span
-  claim @expired_before == old @expired_before
+  claim @clock == clock
   claim apply.calls.size <= 4
   claim every times: List<Int> {
     dropped = drop_count(times, @cutoff(clock))
@@ -120,8 +125,7 @@ pub inline fn TimedWindow.advance(edit self, time: Int) {
 // Changes the span at once. Held readings outside the old span or the new one have expired for
 // good, and are dropped as by an advance, so a much shorter span can leave the window behind.
 pub inline fn TimedWindow.set_span(edit self, span: Span) {
-  claim @span == span and @capacity() == old @capacity()
-  claim @clock == old @clock and @last_time == old @last_time
+  claim @span == span
   claim if @size() > 0 and @clock is some(clock) {
     @expired_before == max(old @expired_before, clock - min(old @span, span) + 1)
   }
@@ -158,8 +162,6 @@ pub inline fn TimedWindow.push(edit self, time: Int, take value: T) fails Late |
 
   claim (fails Late) == is_late
   claim if fails { identical(self, old self) } else { @clock == clock and @last_time == time }
-  claim @capacity() == old @capacity() and @span == old @span
-  claim @expired_before == old @expired_before
   claim apply.calls.size <= 7
   claim every times: List<Int> {
     dropped = drop_count(times, @cutoff(clock))
@@ -191,9 +193,6 @@ pub inline fn TimedWindow.push(edit self, time: Int, take value: T) fails Late |
 pub inline fn TimedWindow.pop(edit self) fails Empty {
   claim fails == (old @size() == 0)
   claim if fails { identical(self, old self) } else { @size() == old @size() - 1 }
-  claim @clock == old @clock and @last_time == old @last_time
-  claim @capacity() == old @capacity() and @span == old @span
-  claim @expired_before == old @expired_before
   claim apply.calls.size <= 1
   claim every times: List<Int> {
     if succeeds and (old self).has_times(times) { @has_times(times[1..]) }
@@ -209,7 +208,7 @@ pub inline fn TimedWindow.pop(edit self) fails Empty {
 // Drops every held reading and forgets every time, which leaves the window as a new one with the
 // same capacity and span. That's the way back from a wrong time far in the future.
 pub inline fn TimedWindow.reset(edit self) {
-  claim @holds([], []) and @capacity() == old @capacity() and @span == old @span
+  claim @holds([], [])
   claim @clock is none and @last_time == Int.min_value() and @expired_before == Int.min_value()
   claim never allocates
   claim never frees
