@@ -2,6 +2,11 @@
 
 pub spec fn is_expired(time: Int, clock: Int, span: Int) -> Bool { time + span <= clock }
 
+// The earliest time that hasn't expired by either span.
+pub spec fn start_of_both(clock: Int, old_span: Int, new_span: Int) -> Int {
+  clock - min(old_span, new_span) + 1
+}
+
 // How many of the readings with these times one call drops, if it's dropping those before the
 // cutoff.
 pub spec fn drop_count(times: [Int], cutoff: Int) -> Int {

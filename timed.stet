@@ -8,19 +8,27 @@ pub type Span = Int where it >= 1
 // This many is more than a push adds, so a window that only pushes still catches up.
 const drops_per_call = 4
 
+// A bound that no time is before, so it rules none out.
+const no_bound = Int.min_value()
+
 pub type TimedWindow<T: Owned + Copy> {
   window: Window<T>,
   span: Span,
+
+  // This is optional because callers can tell having no clock from having one at the least Int.
   clock: Int? = none,
 
   // Each held reading's time, at the same index as its slot in the window's ring.
   times: List<Int>,
 
-  // The time of the last accepted reading, even if it has left. At first no time is before it.
-  last_time: Int = Int.min_value(),
+  // The next two are lower bounds on times. Having no bound is the same as having the least one, so
+  // they aren't optional, and a push has no extra case to test.
+
+  // The time of the last accepted reading, even if it has left.
+  last_time: Int = no_bound,
 
   // Readings before this time had expired when the span was set, so a longer one can't revive them.
-  expired_before: Int = Int.min_value(),
+  expired_before: Int = no_bound,
 } where times.size == window.stacks.slots.size, expired_before <= last_time
   // These say which calls can change what, so that each call's own claims only say what it does.
   claim every pub method { @capacity() == old @capacity() }
@@ -127,14 +135,14 @@ pub inline fn TimedWindow.advance(edit self, time: Int) {
 pub inline fn TimedWindow.set_span(edit self, span: Span) {
   claim @span == span
   claim if @size() > 0 and @clock is some(clock) {
-    @expired_before == max(old @expired_before, clock - min(old @span, span) + 1)
+    @expired_before == max(old @expired_before, start_of_both(clock, old @span, span))
   }
 
   claim if @clock is none { @expired_before == old @expired_before }
   claim apply.calls.size <= 4
   claim every times: List<Int> {
     dropped = if @clock is some(clock) {
-      drop_count(times, clock - min(old @span, span) + 1)
+      drop_count(times, start_of_both(clock, old @span, span))
     } else {
       0
     }
@@ -151,7 +159,13 @@ pub inline fn TimedWindow.set_span(edit self, span: Span) {
   @span = span
   now = @clock else return
   start = span_start(now, shorter)
+
+  // Dropping by `cutoff` would also take readings that expired under some earlier span. Setting the
+  // span never loses a reading that's within both of these spans, so those wait for an advance.
   @drop_before(start)
+
+  // If `start` is past the last reading, all were just dropped, and none is left to keep expired.
+  // Raising the bound then would expire a later push, which a longer span has to accept and keep.
   if start <= @last_time { @expired_before = max(@expired_before, start) }
 }
 
@@ -215,8 +229,8 @@ pub inline fn TimedWindow.reset(edit self) {
 
   @window.clear()
   @clock = none
-  @expired_before = Int.min_value()
-  @last_time = Int.min_value()
+  @expired_before = no_bound
+  @last_time = no_bound
 }
 
 // Returns the readings that haven't expired or been popped, combined from oldest to newest.
