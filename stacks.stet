@@ -272,7 +272,8 @@ pub inline fn apply<T>(combine: fn(T, T) -> T, older: T, newer: T) -> T { combin
 // since a division would take longer than the rest of a step.
 pub inline fn Stacks.index_of(self, offset: Int) -> Int {
   proved require 0 <= offset <= @slots.size
-  claim 0 <= result < @slots.size and result == (@oldest + offset) % @slots.size
+  claim 0 <= result < @slots.size
+  claim @offset_of(result) == if offset == @slots.size { 0 } else { offset }
 
   index = @oldest + offset
   if index < @slots.size { index } else { index - @slots.size }
