@@ -24,6 +24,7 @@
 
 must only panic explicitly
 
+import ./pages { written_list }
 import ./totals { covers }
 
 pub type Stage =
@@ -108,14 +109,6 @@ pub spec fn Stacks.holds(self, values: [T], first: Int, combine: fn(T, T) -> T) 
       or front == back_end
       or covers(@back_total, values, front, back_end, combine))
     and (not has_cursor or covers(@reversed_total, values, max(short, unready), front, combine))
-}
-
-// A push would have to wait for any page that isn't written now. Filling a list can skip zeros,
-// and the bytes that a value such as none doesn't use, but closing a gap moves every byte.
-pub inline fn written_list<T: Owned + Copy>(size: Size, filler: T) -> List<T> {
-  var list = List.filled(size + 1, filler)
-  _ = list.remove(0)
-  list
 }
 
 // The methods are all inline, so that a caller's loop can keep the fields in registers.

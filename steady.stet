@@ -6,7 +6,8 @@ pub module
 must only panic explicitly
 
 import ./expiry { drop_count, is_expired, is_in_order, start_of_both }
-import ./stacks { Stacks, add_value, apply, drop_value, written_list }
+import ./pages { written_list }
+import ./stacks { Stacks, add_value, apply, drop_value }
 import ./totals { is_total_of }
 
 part timed
