@@ -138,7 +138,7 @@ pub inline fn Stacks.push(edit self, take value: T, combine: fn(T, T) -> T) {
   @slots[newest] = value
   if @stage is :front_only | :waiting {
     @stage = :waiting
-    @count_down()
+    @count_down_or_start_reversal()
     return
   }
 
@@ -171,7 +171,7 @@ pub inline fn Stacks.pop(edit self, combine: fn(T, T) -> T) {
       }
     }
     :joining => @finish_if_ready()
-    :front_only | :waiting => @count_down()
+    :front_only | :waiting => @count_down_or_start_reversal()
   }
 }
 
@@ -191,6 +191,9 @@ pub inline fn Stacks.slide(edit self, take value: T, combine: fn(T, T) -> T) {
   claim @is_balanced() and @size == min(old @size + 1, @slots.size)
   claim @slots.size == old @slots.size
 
+  // This is what a pop and a push come to within a stretch. It repeats `ready_next_slot` and part
+  // of `push` for speed, since nearly every slide comes here. Their tests for a wrap and for the
+  // stage aren't needed in a stretch.
   if @oldest < @stretch_end {
     @back_total = apply(combine, @back_total, value)
     @rest_total = apply(combine, @rest_total, value)
@@ -218,7 +221,7 @@ pub inline fn Stacks.total(self, empty_total: T, combine: fn(T, T) -> T) -> T {
 }
 
 // The back has gained one on the front. If it has caught up, the two are joined.
-inline fn Stacks.count_down(edit self) {
+inline fn Stacks.count_down_or_start_reversal(edit self) {
   if @slack > 1 {
     @slack -= 1
     return
@@ -230,10 +233,17 @@ inline fn Stacks.count_down(edit self) {
     return
   }
 
-  // The newest slot ends the new front, so it's already its own total.
+  @start_reversal()
+}
+
+// Joins a front and a back of the same length, as the short and the raw part of a new front.
+inline fn Stacks.start_reversal(edit self) {
   @middle = @index_of(@size / 2)
   @cursor = @index_of(@size - 1)
   @front_end = @index_of(@size)
+
+  // The newest slot ends the new front, so it's already its own total. That takes it out of the raw
+  // part, which leaves the short part longer by one.
   @reversed_total = @slots[@cursor]
   @slack = 1
   @stage = if @size == 2 { :joining } else { :reversing }
