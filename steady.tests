@@ -1,5 +1,4 @@
-// Joining texts doesn't commute, and its result shows every value and their order.
-fn join(older: Text, newer: Text) -> Text { older + newer }
+import ./helpers { SmallCapacity, join, larger }
 
 test "the total runs from oldest to newest" {
   var window = Window<Text>.new(3, "", join)
@@ -38,8 +37,6 @@ test "a copy of a window goes its own way" {
   copied.pop()
   expect original.total() == "cde" and copied.total() == "cd"
 }
-
-fn larger(older: Int, newer: Int) -> Int { max(older, newer) }
 
 test "sliding keeps the latest values, and never mixes in the empty total" {
   var window = Window<Int>.new(3, 0, larger)
@@ -83,7 +80,6 @@ test "a bad value stops mattering as soon as it has left" {
 
 expect "{Full {}}" == "the window is full" and "{Empty {}}" == "the window is empty"
 
-type SmallCapacity = Int where 1 <= it <= 12
 type Step = push | pop | slide
 
 test "it agrees with a plain list" (capacity: SmallCapacity, steps: List<Step>) {

@@ -1,10 +1,4 @@
-import random
-
-fn join_texts(older: Text, newer: Text) -> Text { older + newer }
-
-fn texts(capacity: Capacity, span: Span) -> TimedWindow<Text> {
-  TimedWindow.new(capacity, span, "-", join_texts)
-}
+import ./helpers { larger, texts }
 
 test "a new timed window has no clock and no times" {
   window = texts(8, 10)
@@ -390,215 +384,6 @@ test "after an advance far into the future, the greatest span takes readings fro
 }
 
 expect "{Late {}}" == "the reading is late" and "{Behind {}}" == "the window is behind"
-
-data Reading { time: Int, value: Text, has_expired: Bool = false }
-
-// The tickets' rules, on a plain list.
-data Model {
-  capacity: Int,
-  span: Int,
-  held: List<Reading> = [],
-  clock: Int? = none,
-  last_accepted: Int? = none,
-}
-
-fn Model.is_outside(self, time: Int, span: Int) -> Bool {
-  @clock is some(clock) and i128(time) + span <= clock
-}
-
-fn Model.expired(self) -> Int { @held.count(reading => reading.has_expired) }
-
-fn Model.mark_expired(edit self) {
-  for at in 0..@held.size {
-    if @is_outside(@held[at].time, @span) { @held[at].has_expired = true }
-  }
-}
-
-fn Model.drop_some_of(edit self, oldest: Int) {
-  @held.remove_range(0, if oldest == @held.size { oldest } else { min(oldest, 4) })
-}
-
-fn Model.advance(edit self, time: Int) {
-  if not (@clock is some(clock) and clock > time) { @clock = time }
-  @mark_expired()
-  @drop_some_of(@expired())
-}
-
-fn Model.set_span(edit self, span: Int) {
-  outside = @held.count(held => @is_outside(held.time, @span) or @is_outside(held.time, span))
-  @span = span
-  @mark_expired()
-  @drop_some_of(outside)
-}
-
-type Outcome = accepted | late | full
-
-fn Model.push(edit self, time: Int, value: Text) -> Outcome {
-  if (@last_accepted is some(last) and time < last) or @is_outside(time, @span) { return :late }
-
-  var advanced = self
-  advanced.advance(time)
-  if advanced.held.size == @capacity { return :full }
-  self = advanced
-  @held.push(Reading { time, value })
-  @last_accepted = time
-  :accepted
-}
-
-// A window and its model. Each method makes a call of both, and compares them.
-data Pair { window: TimedWindow<Text>, model: Model, pushes: Int = 0 }
-
-fn Pair.new(capacity: Capacity, span: Span) -> Pair {
-  Pair { window: texts(capacity, span), model: Model { capacity, span } }
-}
-
-fn Pair.push(edit self, time: Int) {
-  @pushes += 1
-  value = "{@pushes},"
-  before = @window
-  outcome = @model.push(time, value)
-  match outcome {
-    :accepted => @window.push(time, value)
-    :late => expect @window.push(time, value) fails Late {}
-    :full => expect @window.push(time, value) fails Full {}
-  }
-
-  if outcome is not :accepted { expect @window == before }
-  @compare()
-}
-
-fn Pair.advance(edit self, time: Int) {
-  @model.advance(time)
-  @window.advance(time)
-  @compare()
-}
-
-fn Pair.set_span(edit self, span: Span) {
-  @model.set_span(span)
-  @window.set_span(span)
-  @compare()
-}
-
-fn Pair.reset(edit self) {
-  @model = Model { capacity: @model.capacity, span: @model.span }
-  @window.reset()
-  @compare()
-}
-
-fn Pair.pop(edit self) {
-  if @model.held.is_empty() {
-    before = @window
-    expect @window.pop() fails Empty {}
-    expect @window == before
-  } else {
-    _ = @model.held.remove(0)
-    @window.pop()
-  }
-
-  @compare()
-}
-
-fn Pair.compare(self) {
-  times = @model.held.map(reading => reading.time)
-  expect @window.size() == times.size and @window.clock() == @model.clock
-  expect @window.oldest_time() == times.first() and @window.newest_time() == times.last()
-  expect @window.capacity() == @model.capacity and @window.span() == @model.span
-  expect @window.is_behind() == (@model.expired() > 0)
-  if @model.expired() > 0 {
-    expect @window.total() fails Behind {}
-  } else {
-    values = @model.held.map(reading => reading.value)
-    expect @window.total() == if values.is_empty() { "-" } else { values.join("") }
-  }
-}
-
-type TimedStep = push(Int) | advance(Int) | set_span(Span) | pop | reset
-type FewSlots = Int where 1 <= it <= 12
-
-test "any times and span agree with a plain list" (
-  capacity: FewSlots,
-  span: Span,
-  steps: List<TimedStep>,
-) {
-  var pair = Pair.new(capacity, span)
-  for step in steps {
-    match step {
-      :push(time) => pair.push(time)
-      :advance(time) => pair.advance(time)
-      :set_span(new_span) => pair.set_span(new_span)
-      :pop => pair.pop()
-      :reset => pair.reset()
-    }
-  }
-}
-
-// Generated times seldom stay in order for long enough to fill a window and leave it behind.
-test "a sensor that jitters and stalls agrees with a plain list" {
-  (capacity, span) = each((1, 1), (2, 10), (7, 5), (12, 30), (40, 20), (40, 100))
-  var pair = Pair.new(capacity, span), rng = random.new(capacity + span), times_behind = 0
-  var now = each(Int.min_value() + 3, -500, Int.max_value() - 3000 * span)
-  for _ in 0..3000 {
-    now += if rng.below(50) == 0 { rng.below(2 * span) } else { rng.below(2) }
-    match rng.below(10) {
-      0 => pair.pop()
-      1 => pair.advance(now - rng.below(4))
-      2 => pair.push(now - rng.below(4))
-      else => pair.push(now)
-    }
-
-    times_behind += Int(pair.window.is_behind())
-  }
-
-  expect (times_behind > 0) == (capacity > 5)
-}
-
-test "a span that keeps changing agrees with a plain list, even while the window is behind" {
-  (capacity, longest) = each((1, 3), (2, 10), (30, 30), (60, 100))
-  var pair = Pair.new(capacity, longest), rng = random.new(capacity), grown_while_behind = 0
-  var now = each(Int.min_value() + longest, -500, Int.max_value() - 3000 * longest)
-  for _ in 0..3000 {
-    now += if rng.below(50) == 0 { rng.below(longest) } else { rng.below(2) }
-    match rng.below(20) {
-      0 => pair.pop()
-      1 => pair.advance(now)
-      2 => pair.push(now - rng.below(longest))
-      3 => {
-        for _ in 0..=rng.below(3) {
-          span = 1 + rng.below(longest)
-          grown_while_behind += Int(span > pair.window.span() and pair.window.is_behind())
-          pair.set_span(span)
-        }
-      }
-      else => pair.push(now)
-    }
-  }
-
-  expect (grown_while_behind > 0) == (capacity > 5)
-}
-
-test "a window that's reset after wrong times agrees with a plain list, even if it was behind" {
-  (capacity, longest) = each((1, 3), (2, 10), (30, 30), (60, 100))
-  var pair = Pair.new(capacity, longest), rng = random.new(capacity), reset_while_behind = 0
-  for _ in 0..60 {
-    var now = rng.below(1000) - 500
-    for _ in 0..rng.below(100) {
-      now += rng.below(2)
-      if rng.below(10) == 0 { pair.pop() } else { pair.push(now) }
-    }
-
-    match rng.below(4) {
-      0 => pair.push(Int.max_value() - rng.below(longest))
-      1 => pair.advance(now + rng.below(2 * longest))
-      2 => pair.set_span(1 + rng.below(longest))
-      else => {}
-    }
-
-    reset_while_behind += Int(pair.window.is_behind())
-    pair.reset()
-  }
-
-  expect (reset_while_behind > 0) == (capacity > 5)
-}
 
 // This isn't associative, so a total shows its grouping, which decides how rotations round.
 fn bracket(older: Text, newer: Text) -> Text { "({older} {newer})" }
