@@ -145,48 +145,65 @@ test "any times and span agree with a plain list" (
   }
 }
 
-// Generated times seldom stay in order for long enough to fill a window and leave it behind.
-test "a sensor that jitters and stalls agrees with a plain list" {
-  (capacity, span) = each((1, 1), (2, 10), (7, 5), (12, 30), (40, 20), (40, 100))
-  var pair = Pair.new(capacity, span), rng = random.new(capacity + span), times_behind = 0
-  var now = each(Int.min_value() + 3, -500, Int.max_value() - 3000 * span)
-  for _ in 0..3000 {
-    now += if rng.below(50) == 0 { rng.below(2 * span) } else { rng.below(2) }
-    match rng.below(10) {
-      0 => pair.pop()
-      1 => pair.advance(now - rng.below(4))
-      2 => pair.push(now - rng.below(4))
-      else => pair.push(now)
+// Generated times seldom stay in order for long enough to fill a window and leave it behind, so the
+// runs below take theirs from a sensor whose time moves on.
+data Run {
+  longest_stall: Int,
+  longest_delay: Int,
+
+  // One call in this many is a pop, one is an advance and one is a delayed push.
+  one_in: Int,
+  are_advances_delayed: Bool = false,
+
+  // If this is given, one more sets the span a few times, to this at most.
+  longest_span: Int? = none,
+}
+
+// How often a run reached the states that it's there to try.
+data Reached { behind: Int = 0, grown_while_behind: Int = 0 }
+
+const calls_per_run = 3000
+
+fn Pair.play(edit self, run: Run, start: Int, seed: Int) -> Reached {
+  var rng = random.new(seed), now = start, reached = Reached {}
+  for _ in 0..calls_per_run {
+    now += if rng.below(50) == 0 { rng.below(run.longest_stall) } else { rng.below(2) }
+    match rng.below(run.one_in) {
+      0 => @pop()
+      1 => @advance(if run.are_advances_delayed { now - rng.below(run.longest_delay) } else { now })
+      2 => @push(now - rng.below(run.longest_delay))
+      3 if run.longest_span is some(longest) => {
+        for _ in 0..=rng.below(3) {
+          span = 1 + rng.below(longest)
+          reached.grown_while_behind += Int(span > @window.span() and @window.is_behind())
+          @set_span(span)
+        }
+      }
+      else => @push(now)
     }
 
-    times_behind += Int(pair.window.is_behind())
+    reached.behind += Int(@window.is_behind())
   }
 
-  expect (times_behind > 0) == (capacity > 5)
+  reached
+}
+
+test "a sensor that jitters and stalls agrees with a plain list" {
+  (capacity, span) = each((1, 1), (2, 10), (7, 5), (12, 30), (40, 20), (40, 100))
+  start = each(Int.min_value() + 3, -500, Int.max_value() - calls_per_run * span)
+  run = Run { longest_stall: 2 * span, longest_delay: 4, one_in: 10, are_advances_delayed: true }
+  var pair = Pair.new(capacity, span)
+  reached = pair.play(run, start, seed: capacity + span)
+  expect (reached.behind > 0) == (capacity > 5)
 }
 
 test "a span that keeps changing agrees with a plain list, even while the window is behind" {
   (capacity, longest) = each((1, 3), (2, 10), (30, 30), (60, 100))
-  var pair = Pair.new(capacity, longest), rng = random.new(capacity), grown_while_behind = 0
-  var now = each(Int.min_value() + longest, -500, Int.max_value() - 3000 * longest)
-  for _ in 0..3000 {
-    now += if rng.below(50) == 0 { rng.below(longest) } else { rng.below(2) }
-    match rng.below(20) {
-      0 => pair.pop()
-      1 => pair.advance(now)
-      2 => pair.push(now - rng.below(longest))
-      3 => {
-        for _ in 0..=rng.below(3) {
-          span = 1 + rng.below(longest)
-          grown_while_behind += Int(span > pair.window.span() and pair.window.is_behind())
-          pair.set_span(span)
-        }
-      }
-      else => pair.push(now)
-    }
-  }
-
-  expect (grown_while_behind > 0) == (capacity > 5)
+  start = each(Int.min_value() + longest, -500, Int.max_value() - calls_per_run * longest)
+  run = Run { longest_stall: longest, longest_delay: longest, one_in: 20, longest_span: longest }
+  var pair = Pair.new(capacity, longest)
+  reached = pair.play(run, start, seed: capacity)
+  expect (reached.grown_while_behind > 0) == (capacity > 5)
 }
 
 test "a window that's reset after wrong times agrees with a plain list, even if it was behind" {
