@@ -1,4 +1,23 @@
+// Examples of a timed window's rules, with a section for each rule. timed_model.tests tries them
+// all together, against a plain list.
 import ./helpers { larger, texts }
+
+// A full window with a span of 100, which holds a to l at the times 0 to 11.
+fn twelve_letters() -> TimedWindow<Text> {
+  var window = texts(12, 100)
+  for time, letter in "abcdefghijkl".char_list() { window.push(time, "{letter}") }
+  window
+}
+
+// The twelve letters after one advance to 109. It holds e to l, and all but k and l have expired.
+fn eight_letters_behind() -> TimedWindow<Text> {
+  var window = twelve_letters()
+  window.advance(109)
+  expect window.size() == 8 and window.is_behind()
+  window
+}
+
+// ## The clock and expiry
 
 test "a new timed window has no clock and no times" {
   window = texts(8, 10)
@@ -18,6 +37,49 @@ test "a reading expires once the clock is a whole span past it" {
 
   expect window.oldest_time() is none and window.newest_time() is none
 }
+
+test "an advance can start the clock, and the empty total is never mixed in" {
+  var window = TimedWindow<Int>.new(4, 3, 0, larger)
+  window.advance(-7)
+  expect window.clock() == -7 and window.total() == 0
+  for (time, value, total) in [(-7, -5, -5), (-6, -2, -2), (-5, -9, -2)] {
+    window.push(time, value)
+    expect window.total() == total
+  }
+
+  for (time, total) in [(-3, -9), (-2, 0)] {
+    window.advance(time)
+    expect window.total() == total
+  }
+}
+
+test "the least and the greatest times and spans don't overflow" {
+  var longest = texts(4, Int.max_value())
+  longest.push(Int.min_value(), "a")
+  longest.advance(-2)
+  expect longest.total() == "a"
+  longest.advance(-1)
+  expect longest.total() == "-"
+
+  var shortest = texts(4, 1)
+  shortest.push(Int.min_value(), "a")
+  expect shortest.total() == "a"
+  shortest.push(Int.max_value(), "b")
+  expect shortest.total() == "b"
+}
+
+test "a copy of a timed window has its own readings, span and clock" {
+  var original = texts(8, 10)
+  for (time, letter) in [(0, "a"), (4, "b"), (9, "c")] { original.push(time, letter) }
+  var copied = copy original
+  copied.set_span(5)
+  expect copied.total() == "c"
+  copied.reset()
+  expect copied.total() == "-"
+  expect original.total() == "abc" and original.span() == 10 and original.clock() == 9
+}
+
+// ## Refusals
 
 test "a reading may be before the clock, but not before the last one, or expired" {
   var window = texts(8, 10)
@@ -51,6 +113,10 @@ test "a full window takes a reading only if its time frees a slot" {
   expect window.push(9, "d") fails Late {}
 }
 
+expect "{Late {}}" == "the reading is late" and "{Behind {}}" == "the window is behind"
+
+// ## Being behind, and catching up
+
 test "after a stall, each call drops four readings, and there's no total until it has caught up" {
   var window = twelve_letters()
   window.push(109, "m")
@@ -64,19 +130,44 @@ test "after a stall, each call drops four readings, and there's no total until i
   expect window.size() == 3 and window.total() == "klm" and not window.is_behind()
 }
 
-test "the least and the greatest times and spans don't overflow" {
-  var longest = texts(4, Int.max_value())
-  longest.push(Int.min_value(), "a")
-  longest.advance(-2)
-  expect longest.total() == "a"
-  longest.advance(-1)
-  expect longest.total() == "-"
+test "a pop drops just one reading, even while the window is behind" {
+  var window = eight_letters_behind()
+  for _ in 0..5 { window.pop() }
+  expect window.size() == 3 and window.is_behind()
+  window.pop()
+  expect window.total() == "kl" and window.clock() == 109
+}
 
-  var shortest = texts(4, 1)
-  shortest.push(Int.min_value(), "a")
-  expect shortest.total() == "a"
-  shortest.push(Int.max_value(), "b")
-  expect shortest.total() == "b"
+test "a push before the clock helps to catch up, unless it's late" {
+  var window = eight_letters_behind()
+  expect window.push(10, "m") fails Late {}
+  expect window.size() == 8
+  window.push(11, "m")
+  expect window.size() == 5 and window.is_behind()
+  window.push(11, "n")
+  expect window.total() == "klmn" and window.clock() == 109
+  expect window.oldest_time() == 10 and window.newest_time() == 11
+}
+
+test "setting the span to what it already is helps to catch up" {
+  var window = eight_letters_behind()
+  window.set_span(100)
+  expect window.size() == 4 and window.is_behind()
+  window.set_span(100)
+  expect window.total() == "kl"
+}
+
+// ## Setting the span
+
+test "the span can be set before there's a clock" {
+  var window = texts(8, 10)
+  window.set_span(3)
+  expect window.clock() is none and window.total() == "-"
+  window.push(-5, "a")
+  window.push(-3, "b")
+  expect window.total() == "ab"
+  window.push(-2, "c")
+  expect window.total() == "bc"
 }
 
 test "a shorter span drops the readings that are outside it" {
@@ -89,6 +180,28 @@ test "a shorter span drops the readings that are outside it" {
 
   expect window.span() == 5 and window.clock() == 9 and window.capacity() == 8
   expect window.size() == 1 and window.oldest_time() == 9
+}
+
+test "a span that leaves out every reading drops them all at once" {
+  var window = twelve_letters()
+  window.advance(50)
+  window.set_span(39)
+  expect window.size() == 0 and window.total() == "-" and window.clock() == 50
+  expect window.push(11, "m") fails Late {}
+  window.push(12, "m")
+  expect window.total() == "m"
+}
+
+test "a shorter span leaves the window behind only if more than four readings expire" {
+  var four_expire = twelve_letters(), five_expire = twelve_letters()
+  four_expire.set_span(8)
+  expect four_expire.total() == "efghijkl"
+
+  five_expire.set_span(7)
+  expect five_expire.span() == 7 and five_expire.size() == 8
+  expect five_expire.total() fails Behind {}
+  five_expire.advance(11)
+  expect five_expire.total() == "fghijkl"
 }
 
 test "a longer span keeps the readings for longer" {
@@ -105,69 +218,6 @@ test "a longer span keeps the readings for longer" {
     window.advance(time)
     expect window.total() == total
   }
-}
-
-test "the span can be set before there's a clock" {
-  var window = texts(8, 10)
-  window.set_span(3)
-  expect window.clock() is none and window.total() == "-"
-  window.push(-5, "a")
-  window.push(-3, "b")
-  expect window.total() == "ab"
-  window.push(-2, "c")
-  expect window.total() == "bc"
-}
-
-// A full window with a span of 100, which holds a to l at the times 0 to 11.
-fn twelve_letters() -> TimedWindow<Text> {
-  var window = texts(12, 100)
-  for time, letter in "abcdefghijkl".char_list() { window.push(time, "{letter}") }
-  window
-}
-
-test "a span that leaves out every reading drops them all at once" {
-  var window = twelve_letters()
-  window.advance(50)
-  window.set_span(39)
-  expect window.size() == 0 and window.total() == "-" and window.clock() == 50
-  expect window.push(11, "m") fails Late {}
-  window.push(12, "m")
-  expect window.total() == "m"
-}
-
-test "a push is refused as full by the new span" {
-  var window = texts(2, 10)
-  window.push(0, "a")
-  window.push(1, "b")
-  window.set_span(20)
-  expect window.push(10, "c") fails Full {}
-  expect window.total() == "ab" and window.clock() == 1
-  window.set_span(1)
-  expect window.total() == "b"
-  window.push(1, "c")
-  expect window.total() == "bc"
-}
-
-test "setting the least and the greatest spans doesn't overflow" {
-  var window = texts(4, 1)
-  window.push(Int.min_value(), "a")
-  window.set_span(Int.max_value())
-  window.push(-2, "b")
-  expect window.total() == "ab"
-  window.set_span(1)
-  expect window.total() == "b"
-}
-
-test "a shorter span leaves the window behind only if more than four readings expire" {
-  var four_expire = twelve_letters(), five_expire = twelve_letters()
-  four_expire.set_span(8)
-  expect four_expire.total() == "efghijkl"
-
-  five_expire.set_span(7)
-  expect five_expire.span() == 7 and five_expire.size() == 8
-  expect five_expire.total() fails Behind {}
-  five_expire.advance(11)
-  expect five_expire.total() == "fghijkl"
 }
 
 test "a longer span doesn't revive an expired reading that's still held" {
@@ -197,6 +247,44 @@ test "a longer span takes a reading that was late, and keeps it" {
   window.advance(51)
   expect window.total() == "b"
 }
+
+test "after an advance far into the future, the greatest span takes readings from the last one on" {
+  var window = texts(8, 10)
+  window.push(0, "a")
+  window.push(1, "b")
+  window.advance(4_294_967_295)
+  expect window.total() == "-" and not window.is_behind()
+  expect window.push(2, "c") fails Late {}
+  window.set_span(Int.max_value())
+  expect window.push(0, "c") fails Late {}
+  window.push(2, "c")
+  expect window.total() == "c" and window.clock() == 4_294_967_295
+}
+
+test "a push is refused as full by the new span" {
+  var window = texts(2, 10)
+  window.push(0, "a")
+  window.push(1, "b")
+  window.set_span(20)
+  expect window.push(10, "c") fails Full {}
+  expect window.total() == "ab" and window.clock() == 1
+  window.set_span(1)
+  expect window.total() == "b"
+  window.push(1, "c")
+  expect window.total() == "bc"
+}
+
+test "setting the least and the greatest spans doesn't overflow" {
+  var window = texts(4, 1)
+  window.push(Int.min_value(), "a")
+  window.set_span(Int.max_value())
+  window.push(-2, "b")
+  expect window.total() == "ab"
+  window.set_span(1)
+  expect window.total() == "b"
+}
+
+// ## Resetting
 
 test "a window can take readings again after a time far in the future" {
   var window = texts(8, 10)
@@ -241,6 +329,30 @@ test "a reset forgets what had expired, and keeps the span as last set" {
     expect window.total() == total
   }
 }
+
+// This isn't associative, so a total shows its grouping, which decides how rotations round.
+fn bracket(older: Text, newer: Text) -> Text { "({older} {newer})" }
+
+test "a reset window groups its totals as a new one does, wherever the ring had got to" {
+  capacity = each(1, 2, 3, 8, 13)
+  var used = TimedWindow<Text>.new(capacity, capacity, "-", bracket), fresh = copy used
+  for time in 0..each(0..=3 * capacity) { used.push(time, "old") }
+  used.reset()
+
+  for time in 0..4 * capacity {
+    used.push(time, "{time}")
+    fresh.push(time, "{time}")
+    expect used.total() == fresh.total()
+  }
+
+  while fresh.size() > 0 {
+    used.pop()
+    fresh.pop()
+    expect used.total() == fresh.total()
+  }
+}
+
+// ## The README's four limits on setting up a timed window
 
 test "when a longer span outgrows the capacity, a pop and a second push keep the newest" {
   var window = texts(2, 2)
@@ -307,102 +419,4 @@ test "a sum that's sized by the capacity has room for expired readings" {
   window.push(20, 240)
   while window.is_behind() { window.advance(20) }
   expect window.total() == 250
-}
-
-test "a copy of a timed window has its own readings, span and clock" {
-  var original = texts(8, 10)
-  for (time, letter) in [(0, "a"), (4, "b"), (9, "c")] { original.push(time, letter) }
-  var copied = copy original
-  copied.set_span(5)
-  expect copied.total() == "c"
-  copied.reset()
-  expect copied.total() == "-"
-  expect original.total() == "abc" and original.span() == 10 and original.clock() == 9
-}
-
-// The twelve letters after one advance to 109. It holds e to l, and all but k and l have expired.
-fn eight_letters_behind() -> TimedWindow<Text> {
-  var window = twelve_letters()
-  window.advance(109)
-  expect window.size() == 8 and window.is_behind()
-  window
-}
-
-test "a pop drops just one reading, even while the window is behind" {
-  var window = eight_letters_behind()
-  for _ in 0..5 { window.pop() }
-  expect window.size() == 3 and window.is_behind()
-  window.pop()
-  expect window.total() == "kl" and window.clock() == 109
-}
-
-test "a push before the clock helps to catch up, unless it's late" {
-  var window = eight_letters_behind()
-  expect window.push(10, "m") fails Late {}
-  expect window.size() == 8
-  window.push(11, "m")
-  expect window.size() == 5 and window.is_behind()
-  window.push(11, "n")
-  expect window.total() == "klmn" and window.clock() == 109
-  expect window.oldest_time() == 10 and window.newest_time() == 11
-}
-
-test "setting the span to what it already is helps to catch up" {
-  var window = eight_letters_behind()
-  window.set_span(100)
-  expect window.size() == 4 and window.is_behind()
-  window.set_span(100)
-  expect window.total() == "kl"
-}
-
-test "an advance can start the clock, and the empty total is never mixed in" {
-  var window = TimedWindow<Int>.new(4, 3, 0, larger)
-  window.advance(-7)
-  expect window.clock() == -7 and window.total() == 0
-  for (time, value, total) in [(-7, -5, -5), (-6, -2, -2), (-5, -9, -2)] {
-    window.push(time, value)
-    expect window.total() == total
-  }
-
-  for (time, total) in [(-3, -9), (-2, 0)] {
-    window.advance(time)
-    expect window.total() == total
-  }
-}
-
-test "after an advance far into the future, the greatest span takes readings from the last one on" {
-  var window = texts(8, 10)
-  window.push(0, "a")
-  window.push(1, "b")
-  window.advance(4_294_967_295)
-  expect window.total() == "-" and not window.is_behind()
-  expect window.push(2, "c") fails Late {}
-  window.set_span(Int.max_value())
-  expect window.push(0, "c") fails Late {}
-  window.push(2, "c")
-  expect window.total() == "c" and window.clock() == 4_294_967_295
-}
-
-expect "{Late {}}" == "the reading is late" and "{Behind {}}" == "the window is behind"
-
-// This isn't associative, so a total shows its grouping, which decides how rotations round.
-fn bracket(older: Text, newer: Text) -> Text { "({older} {newer})" }
-
-test "a reset window groups its totals as a new one does, wherever the ring had got to" {
-  capacity = each(1, 2, 3, 8, 13)
-  var used = TimedWindow<Text>.new(capacity, capacity, "-", bracket), fresh = copy used
-  for time in 0..each(0..=3 * capacity) { used.push(time, "old") }
-  used.reset()
-
-  for time in 0..4 * capacity {
-    used.push(time, "{time}")
-    fresh.push(time, "{time}")
-    expect used.total() == fresh.total()
-  }
-
-  while fresh.size() > 0 {
-    used.pop()
-    fresh.pop()
-    expect used.total() == fresh.total()
-  }
 }
