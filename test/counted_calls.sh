@@ -2,13 +2,8 @@
 # Counts the calls that an importer's operation really gets from a window. A stored function can't
 # keep a count, so this one traces each call, and awk adds them up.
 set -e
-package=$PWD
-project=$(mktemp -d)
-trap 'rm -rf "$project"' EXIT
-cd "$project"
-cp "$package/package.stet" .
-mkdir src
-cat > src/main.stet <<'STET'
+. test/importer.sh
+enter_importer <<'STET'
 import local/steady { TimedWindow, Window }
 
 type Step = push | pop | slide
@@ -108,7 +103,6 @@ fn main() {
   }
 }
 STET
-stet add "$package" local/steady
 stet run src/main.stet 2> trace.txt || { tail trace.txt; exit 1; }
 
 # Each limit is reached too, so a trace that showed no calls would fail.

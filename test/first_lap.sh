@@ -10,13 +10,8 @@ if [ ! -e /proc/self/stat ]; then
   exit 0
 fi
 
-package=$PWD
-project=$(mktemp -d)
-trap 'rm -rf "$project"' EXIT
-cd "$project"
-cp "$package/package.stet" .
-mkdir src
-cat > src/main.stet <<'STET'
+. test/importer.sh
+enter_importer <<'STET'
 import io
 import local/steady { TimedWindow, Window }
 
@@ -138,7 +133,6 @@ fn main() {
   if counts.sum() > 0 { fail PageFaults { count: counts.sum() } }
 }
 STET
-stet add "$package" local/steady
 stet run src/main.stet
 
 # Only an optimized build leaves out the writes that it thinks nobody needs.

@@ -2,13 +2,8 @@
 # A control loop may say `must not panic`, which covers the package's code too, and rejects even the
 # guard on a count. Only a project of its own shows that, since it sees less than our proofs do.
 set -e
-package=$PWD
-project=$(mktemp -d)
-trap 'rm -rf "$project"' EXIT
-cd "$project"
-cp "$package/package.stet" .
-mkdir src
-cat > src/main.stet <<'STET'
+. test/importer.sh
+enter_importer <<'STET'
 must not panic
 
 import local/steady { TimedWindow, Window }
@@ -38,5 +33,4 @@ fn main() {
   for reading in [u32(5), 4, 1, 3, 2] { Console.print("{tick(edit window, reading)}") }
 }
 STET
-stet add "$package" local/steady
 stet prove
