@@ -13,28 +13,36 @@ fn larger(older: Int, newer: Int) -> Int {
   max(older, newer)
 }
 
-// Each number of readings leaves the stacks at a different point in their work.
-fn stall_and_catch_up(readings: Int, stall: Int) {
+fn new_timed() -> TimedWindow<Int> {
   trace("@timed_new")
-  var window = TimedWindow<Int>.new(40, 100, 0, larger)
-  now = 99 + stall
+  TimedWindow.new(40, 100, 0, larger)
+}
+
+// Each number of readings leaves the stacks at a different point in their work.
+fn fill(edit window: TimedWindow<Int>, readings: Int) {
   for time in 0..readings {
     trace("@timed_push")
     window.push(time, time)
   }
+}
+
+fn stall_and_catch_up(readings: Int, stall: Int) {
+  var window = new_timed()
+  fill(edit window, readings)
+  now = 99 + stall
 
   // An advance uses up the stacks' slack, so the push takes a step for each reading that it drops.
   for _ in 0..2 {
-    trace("@advance")
+    trace("@timed_advance")
     window.advance(now)
     trace("@timed_push")
     window.push(now, 0) catch _ {}
   }
 
   while window.size() > 0 {
-    trace("@is_behind")
+    trace("@timed_is_behind")
     if window.is_behind() {
-      trace("@advance")
+      trace("@timed_advance")
       window.advance(now)
     } else {
       trace("@timed_pop")
@@ -47,31 +55,21 @@ fn stall_and_catch_up(readings: Int, stall: Int) {
 }
 
 fn shorten_and_restore(readings: Int) {
-  trace("@timed_new")
-  var window = TimedWindow<Int>.new(40, 100, 0, larger)
-  for time in 0..readings {
-    trace("@timed_push")
-    window.push(time, time)
-  }
-
+  var window = new_timed()
+  fill(edit window, readings)
   for span in [30, 10, 2, 1, 100] {
-    trace("@set_span")
+    trace("@timed_set_span")
     window.set_span(span)
   }
 }
 
 fn fill_and_reset(readings: Int) {
-  trace("@timed_new")
-  var window = TimedWindow<Int>.new(40, 100, 0, larger)
+  var window = new_timed()
   for span in [100, 2] {
-    for time in 0..readings {
-      trace("@timed_push")
-      window.push(time, time)
-    }
-
-    trace("@set_span")
+    fill(edit window, readings)
+    trace("@timed_set_span")
     window.set_span(span)
-    trace("@reset")
+    trace("@timed_reset")
     window.reset()
   }
 }
@@ -105,19 +103,28 @@ fn main() {
 STET
 stet run src/main.stet 2> trace.txt || { tail trace.txt; exit 1; }
 
-# Each limit is reached too, so a trace that showed no calls would fail.
+# The most times that each call may use the operation.
+sort > limits.txt <<'LIMITS'
+new 0
+push 3
+pop 1
+slide 3
+total 1
+timed_new 0
+timed_push 7
+timed_advance 4
+timed_set_span 4
+timed_pop 1
+timed_reset 0
+timed_total 1
+timed_is_behind 0
+LIMITS
+
 sed -n 's/.*@\([a-z_]*\)"*$/\1/p' trace.txt | awk '
-  $1 != "operation" { step = $1; calls = 0; next }
-  ++calls > most[step] { most[step] = calls }
-  END {
-    found = sprintf("new %d, push %d, pop %d, slide %d, total %d",
-      most["new"], most["push"], most["pop"], most["slide"], most["total"])
-    print "The most calls of the operation: " found
-    timed = sprintf("new %d, push %d, advance %d, pop %d, total %d, is_behind %d, set_span %d",
-      most["timed_new"], most["timed_push"], most["advance"], most["timed_pop"],
-      most["timed_total"], most["is_behind"], most["set_span"])
-    timed = timed sprintf(", reset %d", most["reset"])
-    print "And from a timed window: " timed
-    exit found != "new 0, push 3, pop 1, slide 3, total 1" ||
-      timed != "new 0, push 7, advance 4, pop 1, total 1, is_behind 0, set_span 4, reset 0"
-  }'
+  $1 == "operation" { calls++ }
+  $1 != "operation" { step = $1; calls = 0 }
+  calls >= most[step] { most[step] = calls }
+  END { for (step in most) print step, most[step] }' | sort > found.txt
+
+# Each limit has to be reached too, so a trace that showed no calls would fail.
+diff limits.txt found.txt
