@@ -51,10 +51,29 @@ fn page_faults() -> Int {
   after_name.words().get(7)?.to_int() else panic("the eighth field after the name is a count")
 }
 
+// Lets one function fill either kind of window. A timed one takes a reading's number as its time.
+trait Fillable<T> {
+  add(edit self, number: Int, take reading: T)
+  has_total(self, expected: T) -> Bool
+}
+
+Window<T: Owned + Copy + Equal> is Fillable<T> {
+  fn add(edit self, _number: Int, take reading: T) { @slide(reading) }
+  fn has_total(self, expected: T) -> Bool { @total() == expected }
+}
+
+TimedWindow<T: Owned + Copy + Equal> is Fillable<T> {
+  fn add(edit self, number: Int, take reading: T) {
+    @push(number, reading) catch _ { panic("the readings are in order, and fit") }
+  }
+
+  fn has_total(self, expected: T) -> Bool { (@total() == expected) catch _ { false } }
+}
+
 // The window is made by a closure, so that the optimizer sees its empty total as a constant.
-fn faults_while_filling<T: Owned + Copy + Equal>(
+fn faults_while_filling<T, W: Fillable<T>>(
   capacity: Int,
-  new_window: fn(Int) -> Window<T>,
+  new_window: fn(Int) -> W,
   reading: fn(Int) -> T,
 ) -> Int {
   var window = new_window(capacity)
@@ -62,17 +81,17 @@ fn faults_while_filling<T: Owned + Copy + Equal>(
   // The first count may take pages of its own.
   _ = page_faults()
   before = page_faults()
-  for number in 0..capacity { window.slide(reading(number)) }
+  for number in 0..capacity { window.add(number, reading(number)) }
   count = page_faults() - before
-  if window.total() != reading(capacity - 1) { panic("the total is the last reading") }
+  if not window.has_total(reading(capacity - 1)) { panic("the total is the last reading") }
   count
 }
 
 // Prints the faults that a window of each capacity takes, and returns their sum.
-fn report<T: Owned + Copy + Equal>(
+fn report<T, W: Fillable<T>>(
   name: Str,
   capacities: [Int],
-  new_window: fn(Int) -> Window<T>,
+  new_window: fn(Int) -> W,
   reading: fn(Int) -> T,
 ) -> Int {
   // Code and the stack take page faults too, when they're first used, and those aren't the ring's.
@@ -80,25 +99,6 @@ fn report<T: Owned + Copy + Equal>(
 
   counts = capacities.map(capacity => faults_while_filling(capacity, new_window, reading))
   Console.print("{name}: {counts}")
-  counts.sum()
-}
-
-// A timed window has a second ring, of times, which start as zeros.
-fn timed_faults_while_filling(capacity: Int) -> Int {
-  var window = TimedWindow<Int>.new(capacity, capacity, 0, larger)
-  _ = page_faults()
-  before = page_faults()
-  for time in 0..capacity { window.push(time, time) }
-  count = page_faults() - before
-  if window.total() != capacity - 1 { panic("the total is the last reading") }
-  count
-}
-
-fn report_timed(capacities: [Int]) -> Int {
-  _ = timed_faults_while_filling(capacities[0] / 5)
-
-  counts = capacities.map(capacity => timed_faults_while_filling(capacity))
-  Console.print("times: {counts}")
   counts.sum()
 }
 
@@ -127,7 +127,9 @@ fn main() {
     ),
     report("an array of zeros", sizes, n => Window.new(n, spectrum(0), latest), spectrum),
     report("zero", [3_000_000, 10_000_000], n => Window.new(n, 0, larger), n => n),
-    report_timed([3_000_000, 10_000_000]),
+
+    // A timed window has a second ring, of times, which start as zeros.
+    report("times", [3_000_000, 10_000_000], n => TimedWindow.new(n, n, 0, larger), n => n),
   ]
 
   if counts.sum() > 0 { fail PageFaults { count: counts.sum() } }
