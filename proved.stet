@@ -6,14 +6,14 @@ import ./totals { in_order, is_associative, is_total_of, total_is_in_order }
 
 part proved_timed
 
-pub type Call = push(Int) | pop | slide(Int)
+pub type CountingCall = push(Int) | pop | slide(Int)
 
 // What a plain list holds after these calls.
-spec fn plain_window(capacity: Capacity, calls: [Call]) -> [Int] {
+spec fn plain_counting(capacity: Capacity, calls: [CountingCall]) -> [Int] {
   claim result.size <= capacity
 
   last = calls.last() else return []
-  values = plain_window(capacity, calls[..calls.size - 1])
+  values = plain_counting(capacity, calls[..calls.size - 1])
   match last {
     :push(value) => if values.size < capacity { values + [value] } else { values }
     :pop => if values.size > 0 { values[1..] } else { values }
@@ -23,13 +23,13 @@ spec fn plain_window(capacity: Capacity, calls: [Call]) -> [Int] {
 
 // The package's main promise, for any calls and any operation. Unlike the claims on each call,
 // these don't mention `holds`, so no mistake in that can hide a wrong total.
-pub fn total_after(
+pub fn counting_promise(
   capacity: Capacity,
   empty_total: Int,
   take combine: fn(Int, Int) -> Int,
-  calls: [Call],
+  calls: [CountingCall],
 ) -> Int {
-  spec values = plain_window(capacity, calls)
+  spec values = plain_counting(capacity, calls)
 
   claim if values.size == 0 { result == empty_total } else { is_total_of(result, values, combine) }
   claim if values.size > 0 and is_associative(combine) { result == in_order(values, combine) } by {
@@ -38,7 +38,7 @@ pub fn total_after(
 
   var window = Window<Int>.new(capacity, empty_total, combine)
   for done, call in calls {
-    invariant window.holds(plain_window(capacity, calls[..done]))
+    invariant window.holds(plain_counting(capacity, calls[..done]))
 
     match call {
       :push(value) => window.push(value) catch _ {}
@@ -61,17 +61,18 @@ fn operation(older: Sample, newer: Sample) -> Sample {
   Sample { level: max(older.level, newer.level) }
 }
 
-// If nothing could meet is_associative, the claim on total_after that needs it would say nothing.
+// If nothing could meet is_associative, the claim on counting_promise that needs it would say
+// nothing.
 pub proof fn some_operation_is_associative() { claim is_associative(operation) }
 
-pub fn new_window(capacity: Capacity, empty_total: Sample) -> Window<Sample> {
+pub fn counting_new_limits(capacity: Capacity, empty_total: Sample) -> Window<Sample> {
   claim operation never called
   claim never panics
 
   Window.new(capacity, empty_total, operation)
 }
 
-pub fn push_sample(edit window: Window<Sample>, value: Sample) fails Full {
+pub fn counting_push_limits(edit window: Window<Sample>, value: Sample) fails Full {
   claim operation.calls.size <= 3
   claim if fails { operation never called }
   claim never panics
@@ -80,7 +81,7 @@ pub fn push_sample(edit window: Window<Sample>, value: Sample) fails Full {
   window.push(value)
 }
 
-pub fn pop_sample(edit window: Window<Sample>) fails Empty {
+pub fn counting_pop_limits(edit window: Window<Sample>) fails Empty {
   claim operation.calls.size <= 1
   claim if fails { operation never called }
   claim never panics
@@ -89,7 +90,7 @@ pub fn pop_sample(edit window: Window<Sample>) fails Empty {
   window.pop()
 }
 
-pub fn slide_sample(edit window: Window<Sample>, value: Sample) {
+pub fn counting_slide_limits(edit window: Window<Sample>, value: Sample) {
   claim operation.calls.size <= 3
   claim never panics
   claim terminates
@@ -97,7 +98,7 @@ pub fn slide_sample(edit window: Window<Sample>, value: Sample) {
   window.slide(value)
 }
 
-pub fn total_of_samples(window: Window<Sample>) -> Sample {
+pub fn counting_total_limits(window: Window<Sample>) -> Sample {
   claim operation.calls.size <= 1
   claim never panics
   claim terminates
@@ -105,7 +106,7 @@ pub fn total_of_samples(window: Window<Sample>) -> Sample {
   window.total()
 }
 
-pub fn fullness(window: Window<Sample>) -> (Size, Size, Bool, Bool) {
+pub fn counting_queries(window: Window<Sample>) -> (Size, Size, Bool, Bool) {
   claim every values: List<Sample> {
     if window.holds(values) {
       result == (values.size, result.1, values.size == 0, values.size == result.1)
@@ -121,7 +122,7 @@ pub fn fullness(window: Window<Sample>) -> (Size, Size, Bool, Bool) {
 // Allocation depends on the values and the operation, so it can't be ruled out for every Window.
 // These are about the stacks inside one, with an operation that doesn't allocate.
 
-pub fn push_maximum(edit stacks: Stacks<Int>, value: Int) {
+pub fn stacks_push_limits(edit stacks: Stacks<Int>, value: Int) {
   require stacks.size < stacks.slots.size
   proved require stacks.is_balanced() and stacks.size < stacks.slots.size
   claim never allocates
@@ -130,7 +131,7 @@ pub fn push_maximum(edit stacks: Stacks<Int>, value: Int) {
   stacks.push(value, max)
 }
 
-pub fn pop_maximum(edit stacks: Stacks<Int>) {
+pub fn stacks_pop_limits(edit stacks: Stacks<Int>) {
   require stacks.size > 0
   proved require stacks.is_balanced() and stacks.size > 0
   claim never allocates
@@ -139,7 +140,7 @@ pub fn pop_maximum(edit stacks: Stacks<Int>) {
   stacks.pop(max)
 }
 
-pub fn slide_maximum(edit stacks: Stacks<Int>, value: Int) {
+pub fn stacks_slide_limits(edit stacks: Stacks<Int>, value: Int) {
   proved require stacks.is_balanced()
   claim never allocates
   claim never frees
@@ -147,7 +148,7 @@ pub fn slide_maximum(edit stacks: Stacks<Int>, value: Int) {
   stacks.slide(value, max)
 }
 
-pub fn maximum(stacks: Stacks<Int>) -> Int {
+pub fn stacks_total_limits(stacks: Stacks<Int>) -> Int {
   claim never allocates
   claim never frees
 

@@ -121,7 +121,7 @@ pub proof fn reset_is_as_new(
 }
 
 // A timed window's main promise, for any calls and any operation. This returns none for "behind".
-pub fn timed_total_after(
+pub fn timed_promise(
   capacity: Capacity,
   span: Span,
   empty_total: Int,
@@ -182,7 +182,7 @@ spec fn agrees(window: TimedWindow<Int>, plain: PlainTimed) -> Bool {
     and every at, time in plain.times { window.has_expired(time) == (at < plain.expired) }
 }
 
-pub fn new_timed_window(
+pub fn timed_new_limits(
   capacity: Capacity,
   span: Span,
   empty_total: Sample,
@@ -193,7 +193,8 @@ pub fn new_timed_window(
   TimedWindow.new(capacity, span, empty_total, operation)
 }
 
-pub fn push_timed(edit window: TimedWindow<Sample>, time: Int, value: Sample) fails Late | Full {
+pub fn timed_push_limits(edit window: TimedWindow<Sample>, time: Int, value: Sample)
+    fails Late | Full {
   claim operation.calls.size <= 7
   claim if fails { operation never called }
   claim never panics
@@ -202,7 +203,7 @@ pub fn push_timed(edit window: TimedWindow<Sample>, time: Int, value: Sample) fa
   window.push(time, value)
 }
 
-pub fn advance_timed(edit window: TimedWindow<Sample>, time: Int) {
+pub fn timed_advance_limits(edit window: TimedWindow<Sample>, time: Int) {
   claim operation.calls.size <= 4
   claim never panics
   claim terminates
@@ -210,7 +211,7 @@ pub fn advance_timed(edit window: TimedWindow<Sample>, time: Int) {
   window.advance(time)
 }
 
-pub fn set_timed_span(edit window: TimedWindow<Sample>, span: Span) {
+pub fn timed_set_span_limits(edit window: TimedWindow<Sample>, span: Span) {
   // Only the oldest readings go, and none that's within both spans. None that had expired revives.
   claim every times: List<Int> {
     lost = old window.size() - window.size()
@@ -235,7 +236,7 @@ pub fn set_timed_span(edit window: TimedWindow<Sample>, span: Span) {
   window.set_span(span)
 }
 
-pub fn reset_timed(edit window: TimedWindow<Sample>) {
+pub fn timed_reset_limits(edit window: TimedWindow<Sample>) {
   claim operation never called
   claim never panics
   claim terminates
@@ -244,7 +245,7 @@ pub fn reset_timed(edit window: TimedWindow<Sample>) {
 }
 
 // No window is stopped for good. Whatever it has been given, it can take a reading at any time.
-pub fn recover(edit window: TimedWindow<Sample>, time: Int, value: Sample) fails Late | Full {
+pub fn timed_recover(edit window: TimedWindow<Sample>, time: Int, value: Sample) fails Late | Full {
   claim succeeds and window.holds([time], [value])
   claim window.clock() == time and not window.is_behind()
 
@@ -252,7 +253,7 @@ pub fn recover(edit window: TimedWindow<Sample>, time: Int, value: Sample) fails
   window.push(time, value)
 }
 
-pub fn pop_timed(edit window: TimedWindow<Sample>) fails Empty {
+pub fn timed_pop_limits(edit window: TimedWindow<Sample>) fails Empty {
   claim operation.calls.size <= 1
   claim if fails { operation never called }
   claim never panics
@@ -261,7 +262,7 @@ pub fn pop_timed(edit window: TimedWindow<Sample>) fails Empty {
   window.pop()
 }
 
-pub fn timed_total(window: TimedWindow<Sample>) -> Sample fails Behind {
+pub fn timed_total_limits(window: TimedWindow<Sample>) -> Sample fails Behind {
   claim operation.calls.size <= 1
   claim if fails { operation never called }
   claim never panics
@@ -288,7 +289,7 @@ pub fn timed_queries(window: TimedWindow<Sample>) -> (Size, Int?, Int?, Bool) {
 }
 
 // The README's loop ends, and leaves a total to read.
-pub fn catch_up(edit window: TimedWindow<Sample>, now: Int) {
+pub fn timed_catch_up(edit window: TimedWindow<Sample>, now: Int) {
   claim not window.is_behind()
   claim terminates
 
