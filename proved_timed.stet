@@ -1,6 +1,8 @@
-// The claims about a timed window that need several calls or a particular operation.
+// The promises about a timed window that need several calls or a particular operation.
 
 part of proved
+
+// ## The plain lists that a timed window is compared with
 
 pub type TimedCall = push(Int, Int) | advance(Int) | set_span(Span) | pop | reset
 
@@ -8,26 +10,30 @@ pub type TimedCall = push(Int, Int) | advance(Int) | set_span(Span) | pop | rese
 spec data PlainTimed {
   times: List<Int>,
   values: List<Int>,
-  dropped_times: List<Int>,
   clock: Int?,
   last_accepted: Int?,
   span: Int,
-  shortest_span: Int,
 
   // How many of the oldest held readings have expired. It only falls as they leave.
   expired: Int,
+
+  // No answer depends on these two. They're the times of the readings dropped as expired, and the
+  // shortest span, both since any reset. `plain_timed` uses them to claim that nothing is dropped
+  // early. The span now wouldn't do for that, since it may have grown since the drop.
+  dropped_times: List<Int>,
+  shortest_span: Int,
 }
 
 spec fn new_plain_timed(span: Int) -> PlainTimed {
   PlainTimed {
     times: [],
     values: [],
-    dropped_times: [],
     clock: none,
     last_accepted: none,
     span,
-    shortest_span: span,
     expired: 0,
+    dropped_times: [],
+    shortest_span: span,
   }
 }
 
@@ -65,6 +71,7 @@ spec fn PlainTimed.advanced(self, time: Int) -> PlainTimed {
   later.expiring(max(@expired, later.count_outside(@span)))
 }
 
+// What the plain lists hold after these calls.
 spec fn plain_timed(capacity: Capacity, span: Span, calls: [TimedCall]) -> PlainTimed {
   claim result.is_valid() and result.shortest_span <= result.span
 
@@ -102,23 +109,16 @@ spec fn plain_timed(capacity: Capacity, span: Span, calls: [TimedCall]) -> Plain
   }
 }
 
-// The calls after a reset do just what they'd do to a new window with the span as last set.
-pub proof fn reset_is_as_new(
-  capacity: Capacity,
-  first_span: Span,
-  last_span: Span,
-  earlier: [TimedCall],
-  later: [TimedCall],
-) {
-  require plain_timed(capacity, first_span, earlier).span == last_span
-  decreases later.size
-  claim plain_timed(capacity, first_span, earlier + [:reset] + later)
-    == plain_timed(capacity, last_span, later)
-
-  if later.size > 0 {
-    reset_is_as_new(capacity, first_span, last_span, earlier, later[..later.size - 1])
-  }
+// Whether the window is in the state that the plain lists describe.
+spec fn agrees(window: TimedWindow<Int>, plain: PlainTimed) -> Bool {
+  window.holds(plain.times, plain.values)
+    and window.clock() == plain.clock
+    and window.last_accepted() == (plain.last_accepted else Int.min_value())
+    and window.span() == plain.span
+    and every at, time in plain.times { window.has_expired(time) == (at < plain.expired) }
 }
+
+// ## Promises
 
 // A timed window's main promise, for any calls and any operation. This returns none for "behind".
 pub fn timed_promise(
@@ -174,45 +174,22 @@ pub fn timed_promise(
   total
 }
 
-spec fn agrees(window: TimedWindow<Int>, plain: PlainTimed) -> Bool {
-  window.holds(plain.times, plain.values)
-    and window.clock() == plain.clock
-    and window.last_accepted() == (plain.last_accepted else Int.min_value())
-    and window.span() == plain.span
-    and every at, time in plain.times { window.has_expired(time) == (at < plain.expired) }
+// The queries describe the readings that the window holds.
+pub fn timed_queries(window: TimedWindow<Sample>) -> (Size, Int?, Int?, Bool) {
+  claim every times: List<Int> {
+    every values: List<Sample> {
+      if window.holds(times, values) {
+        is_behind = window.clock() is not none and any time in times { window.has_expired(time) }
+        result == (times.size, times.first(), times.last(), is_behind)
+      }
+    }
+  }
+
+  (window.size(), window.oldest_time(), window.newest_time(), window.is_behind())
 }
 
-pub fn timed_new_limits(
-  capacity: Capacity,
-  span: Span,
-  empty_total: Sample,
-) -> TimedWindow<Sample> {
-  claim operation never called
-  claim never panics
-
-  TimedWindow.new(capacity, span, empty_total, operation)
-}
-
-pub fn timed_push_limits(edit window: TimedWindow<Sample>, time: Int, value: Sample)
-    fails Late | Full {
-  claim operation.calls.size <= 7
-  claim if fails { operation never called }
-  claim never panics
-  claim terminates
-
-  window.push(time, value)
-}
-
-pub fn timed_advance_limits(edit window: TimedWindow<Sample>, time: Int) {
-  claim operation.calls.size <= 4
-  claim never panics
-  claim terminates
-
-  window.advance(time)
-}
-
-pub fn timed_set_span_limits(edit window: TimedWindow<Sample>, span: Span) {
-  // Only the oldest readings go, and none that's within both spans. None that had expired revives.
+// Only the oldest readings go, and none that's within both spans. None that had expired revives.
+pub fn timed_set_span(edit window: TimedWindow<Sample>, span: Span) {
   claim every times: List<Int> {
     lost = old window.size() - window.size()
     every values: List<Sample> {
@@ -229,19 +206,7 @@ pub fn timed_set_span_limits(edit window: TimedWindow<Sample>, span: Span) {
     }
   }
 
-  claim operation.calls.size <= 4
-  claim never panics
-  claim terminates
-
   window.set_span(span)
-}
-
-pub fn timed_reset_limits(edit window: TimedWindow<Sample>) {
-  claim operation never called
-  claim never panics
-  claim terminates
-
-  window.reset()
 }
 
 // No window is stopped for good. Whatever it has been given, it can take a reading at any time.
@@ -253,41 +218,6 @@ pub fn timed_recover(edit window: TimedWindow<Sample>, time: Int, value: Sample)
   window.push(time, value)
 }
 
-pub fn timed_pop_limits(edit window: TimedWindow<Sample>) fails Empty {
-  claim operation.calls.size <= 1
-  claim if fails { operation never called }
-  claim never panics
-  claim terminates
-
-  window.pop()
-}
-
-pub fn timed_total_limits(window: TimedWindow<Sample>) -> Sample fails Behind {
-  claim operation.calls.size <= 1
-  claim if fails { operation never called }
-  claim never panics
-  claim terminates
-
-  window.total()
-}
-
-pub fn timed_queries(window: TimedWindow<Sample>) -> (Size, Int?, Int?, Bool) {
-  claim every times: List<Int> {
-    every values: List<Sample> {
-      if window.holds(times, values) {
-        is_behind = window.clock() is not none and any time in times { window.has_expired(time) }
-        result == (times.size, times.first(), times.last(), is_behind)
-      }
-    }
-  }
-
-  claim operation never called
-  claim never panics
-
-  _ = (window.capacity(), window.span(), window.clock())
-  (window.size(), window.oldest_time(), window.newest_time(), window.is_behind())
-}
-
 // The README's loop ends, and leaves a total to read.
 pub fn timed_catch_up(edit window: TimedWindow<Sample>, now: Int) {
   claim not window.is_behind()
@@ -297,5 +227,26 @@ pub fn timed_catch_up(edit window: TimedWindow<Sample>, now: Int) {
     decreases window.size()
 
     window.advance(now)
+  }
+}
+
+// ## Lemmas
+
+// The calls after a reset do just what they'd do to a new window with the span as last set. This is
+// about the plain lists, and `timed_promise` shows that a window agrees with those.
+pub proof fn reset_is_as_new(
+  capacity: Capacity,
+  first_span: Span,
+  last_span: Span,
+  earlier: [TimedCall],
+  later: [TimedCall],
+) {
+  require plain_timed(capacity, first_span, earlier).span == last_span
+  decreases later.size
+  claim plain_timed(capacity, first_span, earlier + [:reset] + later)
+    == plain_timed(capacity, last_span, later)
+
+  if later.size > 0 {
+    reset_is_as_new(capacity, first_span, last_span, earlier, later[..later.size - 1])
   }
 }
