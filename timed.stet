@@ -255,6 +255,9 @@ inline fn TimedWindow.drop_before(edit self, cutoff: Int) {
     return
   }
 
+  // These invariants are proved along with the claims on `advance` and `set_span`, and
+  // `stet prove drop_before` proves them alone. The "Not proved" that `stet prove` prints for them
+  // is only about bench/main.stet, which has no timed window and so doesn't build this code.
   for dropped in 0..drops_per_call {
     invariant apply.calls.size <= dropped and @size() == old @size() - dropped
     invariant every times: List<Int> {
