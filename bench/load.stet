@@ -2,7 +2,8 @@
 // loops whose names contain it.
 import random
 import steady { Behind, Empty, Full, Late, TimedWindow, Window }
-import ../demo/gimbal { Gimbal, Rotation, compose }
+import ../demo/gimbal { Rotation, compose }
+import ../demo/reliable_gyro { ReliableGyro }
 
 const calls = 100_000_000
 
@@ -88,8 +89,8 @@ fn report(name: Str, run: fn() -> Text fails Behind | Empty | Full | Late) {
 }
 
 fn main() {
-  var gimbal = Gimbal.new(), rng = random.new(1)
-  rotations = List.filled_by(cycle, _ => gimbal.read())
+  var gyro = ReliableGyro.new(), rng = random.new(1)
+  rotations = List.filled_by(cycle, _ => gyro.read())
   numbers = List.filled_by(cycle, _ => rng.below(1_000_000))
 
   for capacity in [1000, 1_000_000] {

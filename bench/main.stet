@@ -1,7 +1,8 @@
 // Times the window against the classic two-stack queue, which reverses its back stack all at once.
 // A step slides in one of the gimbal's rotations, and asks for the total.
 import steady { Window }
-import ../demo/gimbal { Gimbal, Rotation, compose }
+import ../demo/gimbal { Rotation, compose }
+import ../demo/reliable_gyro { ReliableGyro }
 
 const steps = 3_000_000
 const rounds = 5
@@ -37,8 +38,8 @@ fn Classic.reverse_back(edit self) {
 // Times a run as a whole, and then each step of more runs. A step counts at its best of those, so
 // that an interruption by the system isn't taken for a slow step. The clock counts microseconds.
 fn report<Queue: Copy>(name: Str, empty: Queue, step: fn(edit Queue, Rotation) -> Rotation) {
-  var gimbal = Gimbal.new()
-  readings = List.filled_by(1024, _ => gimbal.read())
+  var gyro = ReliableGyro.new()
+  readings = List.filled_by(1024, _ => gyro.read())
 
   // Printing this keeps the work from being optimized away, and shows that the two queues agree.
   var checksum = 0.0

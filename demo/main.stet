@@ -2,8 +2,9 @@
 // has turned in the last second, which is the composition of its latest thousand rotations.
 // In a second run its gyro is unreliable, so it keeps the readings by their times instead.
 import steady { TimedWindow, Window }
-import ./gimbal { Gimbal, Rotation, angle_between, compose }
-import ./unreliable { Gyro, second }
+import ./gimbal { Rotation, angle_between, compose }
+import ./reliable_gyro { ReliableGyro }
+import ./unreliable_gyro { UnreliableGyro, second }
 
 const window_size = 1000
 const reports = 10
@@ -13,13 +14,13 @@ const readings_per_report = 500_000
 const timed_capacity = window_size + 1
 
 // The control loop. It returns the widest turn that the window held, in radians.
-fn track(edit gimbal: Gimbal, edit window: Window<Rotation>, readings: Size) -> F64 {
+fn track(edit gyro: ReliableGyro, edit window: Window<Rotation>, readings: Size) -> F64 {
   claim never allocates
   claim never frees
 
   var widest = 0.0
   for _ in 0..readings {
-    window.slide(gimbal.read())
+    window.slide(gyro.read())
     widest = max(widest, angle_between(Rotation.identity(), window.total()))
   }
 
@@ -28,34 +29,38 @@ fn track(edit gimbal: Gimbal, edit window: Window<Rotation>, readings: Size) -> 
 
 fn degrees(radians: F64) -> Text { radians.to_degrees().to_fixed(2).pad_start(8) }
 
-fn print_report(gimbal: Gimbal, turn: Rotation, widest: F64) {
-  readings = gimbal.readings.with_commas().pad_start(9)
+fn print_report(gyro: ReliableGyro, turn: Rotation, widest: F64) {
+  readings = gyro.readings.with_commas().pad_start(9)
   (roll, tilt, pan) = turn.to_euler(:xyz)
-  error = angle_between(turn, gimbal.true_turn(window_size)).to_degrees().to_fixed(14)
+  error = angle_between(turn, gyro.true_turn(window_size)).to_degrees().to_fixed(14)
   Console.print("{readings}{degrees(pan)}{degrees(tilt)}{degrees(roll)}{degrees(widest)}  {error}")
 }
 
 fn run_by_count() {
-  var gimbal = Gimbal.new()
+  var gyro = ReliableGyro.new()
   var window = Window<Rotation>.new(window_size, Rotation.identity(), compose)
 
   Console.print("The turn over the latest {window_size} readings, in degrees:")
   Console.print(" readings     pan    tilt    roll  widest  error")
   start = Clock.monotonic()
   for _ in 0..reports {
-    widest = track(edit gimbal, edit window, readings_per_report)
-    print_report(gimbal, window.total(), widest)
+    widest = track(edit gyro, edit window, readings_per_report)
+    print_report(gyro, window.total(), widest)
   }
 
   seconds = (Clock.monotonic() - start).float_seconds()
-  Console.print("{gimbal.readings.with_commas()} readings took {seconds.to_fixed(2)} s.")
+  Console.print("{gyro.readings.with_commas()} readings took {seconds.to_fixed(2)} s.")
 }
 
 // What the second run's loop has seen: the extra calls that it spent catching up, and the furthest
 // that a total was from the true turn over exactly the latest second, in radians.
 data Tracked { advances: Int = 0, worst_miss: F64 = 0.0 }
 
-fn track_by_time(edit gyro: Gyro, edit window: TimedWindow<Rotation>, readings: Size) -> Tracked {
+fn track_by_time(
+  edit gyro: UnreliableGyro,
+  edit window: TimedWindow<Rotation>,
+  readings: Size,
+) -> Tracked {
   claim never allocates
   claim never frees
 
@@ -75,7 +80,7 @@ fn track_by_time(edit gyro: Gyro, edit window: TimedWindow<Rotation>, readings: 
   tracked
 }
 
-fn print_timed_report(gyro: Gyro, window: TimedWindow<Rotation>, tracked: Tracked) {
+fn print_timed_report(gyro: UnreliableGyro, window: TimedWindow<Rotation>, tracked: Tracked) {
   turn = window.total()
   (roll, tilt, pan) = turn.to_euler(:xyz)
   miss = angle_between(turn, gyro.true_turn_over(second))
@@ -86,7 +91,7 @@ fn print_timed_report(gyro: Gyro, window: TimedWindow<Rotation>, tracked: Tracke
 }
 
 fn run_by_time() {
-  var gyro = Gyro.new()
+  var gyro = UnreliableGyro.new()
   var window = TimedWindow<Rotation>.new(timed_capacity, second, Rotation.identity(), compose)
 
   Console.print("The turn over the latest second, with jitter, losses and stalls, in degrees:")

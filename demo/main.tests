@@ -2,42 +2,42 @@
 const rounding = 1e-12
 
 test "after every reading, the window agrees with composing the latest thousand in order" {
-  var gimbal = Gimbal.new(), readings = List<Rotation>()
+  var gyro = ReliableGyro.new(), readings = List<Rotation>()
   var window = Window<Rotation>.new(window_size, Rotation.identity(), compose)
   for _ in 0..2200 {
-    reading = gimbal.read()
+    reading = gyro.read()
     window.slide(reading)
     readings.push(reading)
 
     var plain = Rotation.identity()
     for rotation in readings.last_items(1000) { plain = plain.times(rotation) }
     expect angle_between(window.total(), plain) < rounding
-    expect angle_between(window.total(), gimbal.true_turn(1000)) < rounding
+    expect angle_between(window.total(), gyro.true_turn(1000)) < rounding
   }
 }
 
 // Otherwise the test above would pass with the readings in any order.
 test "the gimbal's rotations don't commute" {
-  var gimbal = Gimbal.new(), backward = Rotation.identity()
-  for _ in 0..1000 { backward = gimbal.read().times(backward) }
-  expect angle_between(backward, gimbal.true_turn(1000)) > 0.01
+  var gyro = ReliableGyro.new(), backward = Rotation.identity()
+  for _ in 0..1000 { backward = gyro.read().times(backward) }
+  expect angle_between(backward, gyro.true_turn(1000)) > 0.01
 }
 
 test "tracking takes every reading, and finds the widest turn" {
-  var gimbal = Gimbal.new(), twin = Gimbal.new(), expected = 0.0
+  var gyro = ReliableGyro.new(), twin = ReliableGyro.new(), expected = 0.0
   for _ in 0..3000 {
     _ = twin.read()
     expected = max(expected, twin.true_turn(1000).to_rotation_vector().length())
   }
 
   var window = Window<Rotation>.new(window_size, Rotation.identity(), compose)
-  widest = track(edit gimbal, edit window, 3000)
-  expect gimbal.readings == 3000
+  widest = track(edit gyro, edit window, 3000)
+  expect gyro.readings == 3000
   expect (widest - expected).abs() < rounding
 }
 
 test "the unreliable gyro jitters, loses readings, and stalls for less and more than a second" {
-  var gyro = Gyro.new(), gaps = List<Int>()
+  var gyro = UnreliableGyro.new(), gaps = List<Int>()
   while gyro.time < 41 * second {
     before = gyro.time
     _ = gyro.read()
@@ -51,7 +51,10 @@ test "the unreliable gyro jitters, loses readings, and stalls for less and more 
 }
 
 test "through every kind of stall, the timed total is the latest second's readings in order" {
-  var gyro = Gyro.new(), twin = Gyro.new(), readings = List<(Int, Rotation)>(), advances = 0
+  var gyro = UnreliableGyro.new()
+  var twin = UnreliableGyro.new()
+  var readings = List<(Int, Rotation)>()
+  var advances = 0
   var window = TimedWindow<Rotation>.new(timed_capacity, second, Rotation.identity(), compose)
   while gyro.time < 42 * second {
     advances += track_by_time(edit gyro, edit window, 300).advances
@@ -72,7 +75,7 @@ test "through every kind of stall, the timed total is the latest second's readin
 }
 
 test "until the first stall, the timed total misses the true second by a few readings at most" {
-  var gyro = Gyro.new()
+  var gyro = UnreliableGyro.new()
   var window = TimedWindow<Rotation>.new(timed_capacity, second, Rotation.identity(), compose)
   tracked = track_by_time(edit gyro, edit window, 5000)
 

@@ -1,24 +1,25 @@
 // Runs the package at sizes that are too slow for an ordinary test, and checks every answer.
 import steady { Full, TimedWindow, Window }
-import ../demo/gimbal { Gimbal, Rotation, angle_between, compose }
-import ../demo/unreliable { Gyro, second }
+import ../demo/gimbal { Rotation, angle_between, compose }
+import ../demo/reliable_gyro { ReliableGyro }
+import ../demo/unreliable_gyro { UnreliableGyro, second }
 
 data WrongTotal { step: Int }
 
 // Rounding errors mustn't build up, so the last reading gets the same tolerance as the first.
 fn check_five_million_readings() {
-  var gimbal = Gimbal.new()
+  var gyro = ReliableGyro.new()
   var window = Window<Rotation>.new(1000, Rotation.identity(), compose)
   for step in 0..5_000_000 {
-    window.slide(gimbal.read())
-    is_close = angle_between(window.total(), gimbal.true_turn(1000)) < 1e-12
+    window.slide(gyro.read())
+    is_close = angle_between(window.total(), gyro.true_turn(1000)) < 1e-12
     if not is_close { fail WrongTotal { step } }
   }
 }
 
 // The same, for the readings of the latest second from a gyro that jitters and stalls.
 fn check_five_million_timed_readings() {
-  var gyro = Gyro.new()
+  var gyro = UnreliableGyro.new()
   var window = TimedWindow<Rotation>.new(1001, second, Rotation.identity(), compose)
   for step in 0..5_000_000 {
     rotation = gyro.read()

@@ -1,4 +1,4 @@
-// The same camera, with a gyro that jitters, loses readings and stalls. A reading is still the turn
+// A gyro on the same gimbal that jitters, loses readings and stalls. A reading is still the turn
 // since the last one that arrived, so the first after a gap covers the whole gap.
 import random
 import ./gimbal { Rotation, attitude_at }
@@ -14,12 +14,16 @@ const percent_lost = 2
 const ticks_between_stalls = 10_000
 const stalls = [300, 40, 900, 2500]
 
-pub type Gyro { pub readonly readings: Size = 0, pub readonly time: Int = 0, tick: Size = 0 }
+pub type UnreliableGyro {
+  pub readonly readings: Size = 0,
+  pub readonly time: Int = 0,
+  tick: Size = 0,
+}
 
-pub fn Gyro.new() -> Gyro { Gyro {} }
+pub fn UnreliableGyro.new() -> UnreliableGyro { UnreliableGyro {} }
 
 // Waits for the next reading, and returns its rotation. `time` is then when it was taken.
-pub fn Gyro.read(edit self) -> Rotation {
+pub fn UnreliableGyro.read(edit self) -> Rotation {
   before = @time
   loop {
     @tick += 1
@@ -30,13 +34,13 @@ pub fn Gyro.read(edit self) -> Rotation {
 }
 
 // How far the camera has really turned over exactly the latest span.
-pub fn Gyro.true_turn_over(self, span: Int) -> Rotation {
+pub fn UnreliableGyro.true_turn_over(self, span: Int) -> Rotation {
   turn_between(max(@time - span, 0), @time)
 }
 
 // How far it has really turned over the time that the latest span's readings cover, which starts at
 // the reading before them. Like the function above, this composes no readings.
-pub fn Gyro.true_turn_of_readings(self, span: Int) -> Rotation {
+pub fn UnreliableGyro.true_turn_of_readings(self, span: Int) -> Rotation {
   start = @time - span
   for tick in reverse 1..start / tick_length + 2 {
     if time_of(tick) is some(time) and time <= start { return turn_between(time, @time) }
