@@ -6,15 +6,17 @@ import ./gimbal { Rotation, angle_between, compose }
 import ./reliable_gyro { ReliableGyro }
 import ./unreliable_gyro { UnreliableGyro, second }
 
-const window_size = 1000
 const reports = 10
 const readings_per_report = 500_000
 
-// With jitter, a second can hold one reading more than usual.
-const timed_capacity = window_size + 1
+fn degrees(radians: F64) -> Text { radians.to_degrees().to_fixed(2).pad_start(8) }
+
+// ## The run by count
+
+const capacity_by_count = 1000
 
 // The control loop. It returns the widest turn that the window held, in radians.
-fn track(edit gyro: ReliableGyro, edit window: Window<Rotation>, readings: Size) -> F64 {
+fn track_by_count(edit gyro: ReliableGyro, edit window: Window<Rotation>, readings: Size) -> F64 {
   claim never allocates
   claim never frees
 
@@ -27,44 +29,47 @@ fn track(edit gyro: ReliableGyro, edit window: Window<Rotation>, readings: Size)
   widest
 }
 
-fn degrees(radians: F64) -> Text { radians.to_degrees().to_fixed(2).pad_start(8) }
-
-fn print_report(gyro: ReliableGyro, turn: Rotation, widest: F64) {
+fn print_by_count(gyro: ReliableGyro, turn: Rotation, widest: F64) {
   readings = gyro.readings.with_commas().pad_start(9)
   (roll, tilt, pan) = turn.to_euler(:xyz)
-  error = angle_between(turn, gyro.true_turn(window_size)).to_degrees().to_fixed(14)
+  error = angle_between(turn, gyro.true_turn(capacity_by_count)).to_degrees().to_fixed(14)
   Console.print("{readings}{degrees(pan)}{degrees(tilt)}{degrees(roll)}{degrees(widest)}  {error}")
 }
 
 fn run_by_count() {
   var gyro = ReliableGyro.new()
-  var window = Window<Rotation>.new(window_size, Rotation.identity(), compose)
+  var window = Window<Rotation>.new(capacity_by_count, Rotation.identity(), compose)
 
-  Console.print("The turn over the latest {window_size} readings, in degrees:")
+  Console.print("The turn over the latest {capacity_by_count} readings, in degrees:")
   Console.print(" readings     pan    tilt    roll  widest  error")
   start = Clock.monotonic()
   for _ in 0..reports {
-    widest = track(edit gyro, edit window, readings_per_report)
-    print_report(gyro, window.total(), widest)
+    widest = track_by_count(edit gyro, edit window, readings_per_report)
+    print_by_count(gyro, window.total(), widest)
   }
 
   seconds = (Clock.monotonic() - start).float_seconds()
   Console.print("{gyro.readings.with_commas()} readings took {seconds.to_fixed(2)} s.")
 }
 
-// What the second run's loop has seen: the extra calls that it spent catching up, and the furthest
-// that a total was from the true turn over exactly the latest second, in radians.
-data Tracked { advances: Int = 0, worst_miss: F64 = 0.0 }
+// ## The run by time
+
+// With jitter, a second can hold one reading more than usual.
+const capacity_by_time = capacity_by_count + 1
+
+// What the loop has seen: the extra calls that it spent catching up, and the furthest that a
+// total was from the true turn over exactly the latest second, in radians.
+data TrackedByTime { advances: Int = 0, worst_miss: F64 = 0.0 }
 
 fn track_by_time(
   edit gyro: UnreliableGyro,
   edit window: TimedWindow<Rotation>,
   readings: Size,
-) -> Tracked {
+) -> TrackedByTime {
   claim never allocates
   claim never frees
 
-  var tracked = Tracked {}
+  var tracked = TrackedByTime {}
   for _ in 0..readings {
     rotation = gyro.read()
     window.push(gyro.time, rotation)
@@ -80,7 +85,7 @@ fn track_by_time(
   tracked
 }
 
-fn print_timed_report(gyro: UnreliableGyro, window: TimedWindow<Rotation>, tracked: Tracked) {
+fn print_by_time(gyro: UnreliableGyro, window: TimedWindow<Rotation>, tracked: TrackedByTime) {
   turn = window.total()
   (roll, tilt, pan) = turn.to_euler(:xyz)
   miss = angle_between(turn, gyro.true_turn_over(second))
@@ -92,19 +97,21 @@ fn print_timed_report(gyro: UnreliableGyro, window: TimedWindow<Rotation>, track
 
 fn run_by_time() {
   var gyro = UnreliableGyro.new()
-  var window = TimedWindow<Rotation>.new(timed_capacity, second, Rotation.identity(), compose)
+  var window = TimedWindow<Rotation>.new(capacity_by_time, second, Rotation.identity(), compose)
 
   Console.print("The turn over the latest second, with jitter, losses and stalls, in degrees:")
   Console.print(" readings     held advances     pan    tilt    roll    miss   worst  error")
   start = Clock.monotonic()
   for _ in 0..reports {
     tracked = track_by_time(edit gyro, edit window, readings_per_report)
-    print_timed_report(gyro, window, tracked)
+    print_by_time(gyro, window, tracked)
   }
 
   seconds = (Clock.monotonic() - start).float_seconds()
   Console.print("{gyro.readings.with_commas()} readings took {seconds.to_fixed(2)} s.")
 }
+
+// ## Both runs
 
 fn main() {
   run_by_count()

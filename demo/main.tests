@@ -3,7 +3,7 @@ const rounding = 1e-12
 
 test "after every reading, the window agrees with composing the latest thousand in order" {
   var gyro = ReliableGyro.new(), readings = List<Rotation>()
-  var window = Window<Rotation>.new(window_size, Rotation.identity(), compose)
+  var window = Window<Rotation>.new(capacity_by_count, Rotation.identity(), compose)
   for _ in 0..2200 {
     reading = gyro.read()
     window.slide(reading)
@@ -30,8 +30,8 @@ test "tracking takes every reading, and finds the widest turn" {
     expected = max(expected, twin.true_turn(1000).to_rotation_vector().length())
   }
 
-  var window = Window<Rotation>.new(window_size, Rotation.identity(), compose)
-  widest = track(edit gyro, edit window, 3000)
+  var window = Window<Rotation>.new(capacity_by_count, Rotation.identity(), compose)
+  widest = track_by_count(edit gyro, edit window, 3000)
   expect gyro.readings == 3000
   expect (widest - expected).abs() < rounding
 }
@@ -55,7 +55,7 @@ test "through every kind of stall, the timed total is the latest second's readin
   var twin = UnreliableGyro.new()
   var readings = List<(Int, Rotation)>()
   var advances = 0
-  var window = TimedWindow<Rotation>.new(timed_capacity, second, Rotation.identity(), compose)
+  var window = TimedWindow<Rotation>.new(capacity_by_time, second, Rotation.identity(), compose)
   while gyro.time < 42 * second {
     advances += track_by_time(edit gyro, edit window, 300).advances
     for _ in 0..300 {
@@ -76,7 +76,7 @@ test "through every kind of stall, the timed total is the latest second's readin
 
 test "until the first stall, the timed total misses the true second by a few readings at most" {
   var gyro = UnreliableGyro.new()
-  var window = TimedWindow<Rotation>.new(timed_capacity, second, Rotation.identity(), compose)
+  var window = TimedWindow<Rotation>.new(capacity_by_time, second, Rotation.identity(), compose)
   tracked = track_by_time(edit gyro, edit window, 5000)
 
   // The camera turns by under 0.003 radians in a tick.
